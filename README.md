@@ -1,0 +1,2 @@
+# slugs
+Turns titles into short, readable, unique identifiers, and remembers them through renames.
