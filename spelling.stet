@@ -1,0 +1,126 @@
+// Spells a title in any script as hyphenated ASCII words, by the user's table of transliterations.
+import unicode
+import ./shape { Words, is_well_formed }
+
+// What to do with a letter or a digit that can't be spelled in ASCII.
+pub type Unknown = refuse | skip
+
+// What's wrong with a table of transliterations. Each case holds the text that was to be replaced.
+pub type TableError = empty_source | not_ascii(Text) | conflict(Text)
+
+pub TableError is Shown {
+  fn text(self) -> Text {
+    match self {
+      :empty_source => "a transliteration has no text to replace"
+      :not_ascii(source) => "the transliteration of \"{source}\" isn't ASCII"
+      :conflict(source) => "\"{source}\" has two different transliterations"
+    }
+  }
+}
+
+pub data Unspellable { char: Char }
+
+pub type Speller {
+  // The keys are folded, as a title is before it's looked up.
+  replacements: Map<Text, List<Ascii>>,
+  longest_source: Size,
+  unknown: Unknown,
+}
+
+pub fn Speller.new(transliterations: [(Str, Str)], unknown: Unknown) -> Speller fails TableError {
+  var replacements = Map<Text, List<Ascii>>(), longest_source: Size = 0
+  for (source, target) in transliterations {
+    key = folded(source)
+    if key.is_empty() { fail :empty_source }
+    if not target.bytes.is_ascii() { fail :not_ascii(source) }
+
+    replacement = target.bytes.map(byte => Ascii(byte.lower_ascii()))
+    if replacements.get_or_insert(key, replacement) != replacement { fail :conflict(source) }
+    longest_source = max(longest_source, key.size)
+  }
+
+  Speller { replacements, longest_source, unknown }
+}
+
+// Returns the title's words, which are empty if it has no letters or digits.
+pub fn Speller.spell(self, title: Str) -> Text fails Unspellable {
+  claim if succeeds { result.size == 0 or is_well_formed(result) }
+
+  text = folded(title)
+  var words = Words.new(), rest: Str = text
+  loop {
+    decreases rest.size
+
+    if @add_from_table(edit words, edit rest) { continue }
+    char = rest.next_char() else break
+    if add_plain(edit words, char) or @add_parts(edit words, char) { continue }
+    if @unknown is :refuse { fail Unspellable { char } }
+  }
+
+  words.text
+}
+
+// Spells the longest entry of the table that `rest` starts with, if there is one, and moves past
+// it.
+fn Speller.add_from_table(self, edit words: Words, edit rest: Str) -> Bool {
+  claim if result { rest.size < old rest.size } else { rest.size == old rest.size }
+
+  for size in reverse 1..=min(@longest_source, rest.size) {
+    if rest.is_boundary(size) and @replacements.get(rest[..size]) is some(replacement) {
+      for byte in replacement { words.add(byte) }
+      rest = rest[size..]
+      return true
+    }
+  }
+
+  false
+}
+
+// Spells a character by the parts that Unicode gives it, such as "e" and an accent for "é", or "f"
+// and "i" for "ﬁ". Returns false if one of them can't be spelled.
+fn Speller.add_parts(self, edit words: Words, char: Char) -> Bool {
+  parts = unicode.fold_simple(unicode.nfkd("{char}"))
+
+  // A fraction is a word of its own, or "1½" would read as "11-2".
+  if parts.contains("\u{2044}") { words.end_word() }
+
+  var is_complete = true, rest: Str = parts
+  loop {
+    decreases rest.size
+
+    if @add_from_table(edit words, edit rest) { continue }
+    part = rest.next_char() else break
+    if not add_plain(edit words, part) { is_complete = false }
+  }
+
+  is_complete
+}
+
+// Spells a character that needs no transliteration, and returns false for any other.
+fn add_plain(edit words: Words, char: Char) -> Bool {
+  if Ascii.of(Int(char)) is some(byte) {
+    words.add(byte)
+  } else if is_silent(char) {
+    return true
+  } else if char.is_space() or unicode.is_punctuation_or_symbol(char) {
+    words.end_word()
+  } else {
+    return false
+  }
+
+  true
+}
+
+// Whether a character is left out without ending its word. Marks other than accents aren't, since
+// in scripts such as Devanagari they're the vowels.
+fn is_silent(char: Char) -> Bool {
+  is_apostrophe = char is '‘' | '’' | 'ʻ' | 'ʼ'
+  is_accent = char is '\u{300}'..='\u{36f}' or unicode.category(char) is :enclosing_mark
+  is_apostrophe or is_accent or unicode.is_default_ignorable(char)
+}
+
+// Removes differences of case, and of whether an accent was typed with its letter or after it.
+fn folded(text: Str) -> Text {
+  if text.bytes.is_ascii() { return text.lower_ascii() }
+  unicode.nfc(unicode.fold_simple(unicode.nfd(text)))
+}
