@@ -5,6 +5,19 @@ import ./spelling { Speller, TableError, Unknown, Unspellable }
 // A number of characters. A slug is ASCII, so it's a number of bytes too.
 pub type MaxLength = Int where it >= 1
 
+// Why a title got no slug.
+pub type Refusal = empty_title | no_transliteration(Char) | no_free_slug
+
+pub Refusal is Shown {
+  fn text(self) -> Text {
+    match self {
+      :empty_title => "the title has no letters or digits to make a slug from"
+      :no_transliteration(char) => "the title has \"{char}\", which has no transliteration"
+      :no_free_slug => "every slug for the title that fits in max_length is taken or reserved"
+    }
+  }
+}
+
 pub type Rules { pub readonly max_length: MaxLength, reserved: Set<Text>, speller: Speller }
 
 // Each transliteration is a text and the ASCII that replaces it, as in ("ß", "ss") or
@@ -37,11 +50,16 @@ pub fn Rules.new(
 
 pub fn Rules.is_reserved(self, slug: Str) -> Bool { @reserved.has(slug) }
 
-// Returns the slug that a title gets unless that's taken or reserved, or none if the title has no
-// letters or digits.
-pub fn Rules.stem(self, title: Str) -> Text? fails Unspellable {
-  claim if succeeds and result is some(stem) { is_well_formed(stem) and stem.size <= @max_length }
+// Whether a slug may be issued, supposing that nobody has it.
+pub spec fn Rules.allows(self, slug: Str) -> Bool {
+  is_well_formed(slug) and slug.size <= @max_length and not @is_reserved(slug)
+}
 
-  words = @speller.spell(title)
-  if words.is_empty() { none } else { shorten(words, @max_length) }
+// Returns the slug that a title gets unless that's taken or reserved.
+pub fn Rules.stem(self, title: Str) -> Text fails Refusal {
+  claim if succeeds { is_well_formed(result) and result.size <= @max_length }
+
+  words = @speller.spell(title) catch Unspellable(e) { fail :no_transliteration(e.char) }
+  if words.is_empty() { fail :empty_title }
+  shorten(words, @max_length)
 }

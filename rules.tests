@@ -2,7 +2,7 @@ test "a stem is the title's words, cut to the limit" {
   expect Rules.new(60).stem("Café Opening Hours") == "cafe-opening-hours"
   expect Rules.new(13).stem("Café Opening Hours") == "cafe-opening"
   expect Rules.new(3, transliterations: [("щ", "shch")]).stem("Щ") == "shc"
-  expect Rules.new(60).stem("?!") is none
+  expect Rules.new(60).stem("?!") fails :empty_title
 }
 
 test "a word is reserved however it's written" {
