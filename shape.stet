@@ -42,3 +42,15 @@ pub fn shorten(slug: Str, limit: Int) -> Str {
   if slug.size <= limit { return slug }
   slug[..if slug[limit - 1] == '-' { limit - 1 } else { limit }]
 }
+
+// Adds a number to a stem, which is shortened to make room for it. Returns none if that would leave
+// nothing of the stem.
+pub fn with_number(stem: Str, number: Size, limit: Int) -> Text? {
+  proved require is_well_formed(stem) and limit >= 1
+
+  claim if result is some(slug) { is_well_formed(slug) and slug.size <= limit }
+
+  suffix = "-{number}"
+  if suffix.size >= limit { return none }
+  shorten(stem, limit - suffix.size) + suffix
+}

@@ -14,3 +14,9 @@ expect shorten("opening-hours", 9) == "opening-h"
 expect shorten("opening-hours", 8) == "opening"
 expect shorten("a-b", 2) == "a"
 expect shorten("opening-hours", 1) == "o"
+
+expect with_number("opening-hours", 2, 15) == "opening-hours-2"
+expect with_number("opening-hours", 10, 15) == "opening-hour-10"
+expect with_number("opening-hours", 2, 10) == "opening-2"
+expect with_number("opening-hours", 9, 3) == "o-9"
+expect with_number("opening-hours", 10, 3) is none

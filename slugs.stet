@@ -4,7 +4,7 @@
 pub module
 
 import ./rules
-import ./shape { is_well_formed }
+import ./shape { is_well_formed, with_number }
 import ./spelling
 
 pub type Rules = rules.Rules
@@ -21,14 +21,17 @@ pub type Registry<Owner: Key + Copy + Owned> {
   pub readonly rules: Rules,
   issued: Map<Text, Owner>,
   current: Map<Owner, Text>,
+  // The slug that an owner got in place of a stem that was taken or reserved.
+  numbered: Map<(Owner, Text), Text>,
 }
   claim every slug, owner in @issued { @rules.allows(slug) and @current.has(owner) }
   claim every owner, slug in @current { @issued.get(slug) == owner }
+  claim every key, slug in @numbered { @issued.get(slug) == key.0 }
 
 pub fn Registry.new(take rules: Rules) -> Registry<Owner> {
   claim every slug: Text { result.owner_of(slug) is none }
 
-  Registry { rules, issued: Map(), current: Map() }
+  Registry { rules, issued: Map(), current: Map(), numbered: Map() }
 }
 
 // Gives an owner the slug for a title, and returns it. If the owner already has a slug, this is a
@@ -52,9 +55,11 @@ pub fn Registry.assign(edit self, owner: Owner, title: Str) -> Text fails Refusa
     other == owner or @slug_of(other) == (old self).slug_of(other)
   }
 
-  slug = @choose(owner, @rules.stem(title))
+  stem = @rules.stem(title)
+  slug = @earlier_slug(owner, stem) else @free_slug(stem)
   @issued[slug] = owner
   @current[owner] = slug
+  if slug != stem { @numbered[(owner, stem)] = slug }
   slug
 }
 
@@ -79,11 +84,25 @@ pub fn Registry.owner_of(self, slug: Str) -> Owner? { @issued.get(slug) }
 // Returns an owner's current slug, or none if it has never had one.
 pub fn Registry.slug_of(self, owner: Owner) -> Text? { @current.get(owner) }
 
-fn Registry.choose(self, owner: Owner, stem: Str) -> Text fails Refusal {
+// Returns the slug that an owner already has for a stem.
+fn Registry.earlier_slug(self, owner: Owner, stem: Text) -> Text? {
+  if @numbered.get((owner, stem)) is some(slug) { return slug }
+  if @owner_of(stem) == owner { stem } else { none }
+}
+
+// Returns the stem if it's free, and otherwise gives it the lowest number that is, from 2 up.
+fn Registry.free_slug(self, stem: Str) -> Text fails Refusal {
   proved require is_well_formed(stem) and stem.size <= @rules.max_length
 
-  if @owner_of(stem) == owner or @is_free(stem) { return stem }
-  fail :no_free_slug
+  claim if succeeds { @rules.allows(result) and not @issued.has(result) }
+
+  if @is_free(stem) { return stem }
+  var number: Size = 2
+  loop {
+    slug = with_number(stem, number, @rules.max_length) else fail :no_free_slug
+    if @is_free(slug) { return slug }
+    number += 1
+  }
 }
 
 fn Registry.is_free(self, slug: Str) -> Bool {

@@ -33,3 +33,38 @@ test "a refused title changes nothing" {
   expect pages.assign(owner, "Menu") fails :no_free_slug
   expect pages.issued == before.issued and pages.current == before.current
 }
+
+test "a slug that's taken, a redirect or reserved gets the lowest free number" {
+  var pages = Registry<Int>.new(Rules.new(60, reserved: ["admin", "news-3"]))
+  expect pages.assign(1, "News") == "news"
+  expect pages.assign(1, "Admin") == "admin-2"
+  expect pages.assign(2, "News") == "news-2"
+  expect pages.assign(3, "News 4") == "news-4"
+  expect pages.assign(4, "NEWS!") == "news-5"
+  expect pages.assign(5, "News 2") == "news-2-2"
+}
+
+test "the stem is shortened as the number grows, until nothing of it would be left" {
+  var pages = Registry<Int>.new(Rules.new(4))
+  slugs = List.filled_by(99, owner => pages.assign(owner, "News"))
+  expect [slugs[0], slugs[1], slugs[8], slugs[9], slugs[98]]
+    == ["news", "ne-2", "ne-9", "n-10", "n-99"]
+  expect pages.assign(99, "News") fails :no_free_slug
+  expect pages.assign(50, "News") == "n-51"
+}
+
+test "an owner gets a numbered slug back too" {
+  var pages = Registry<Int>.new(Rules.new(60))
+  _ = pages.assign(1, "News")
+  expect pages.assign(2, "News") == "news-2"
+  _ = pages.assign(2, "Weather")
+  expect pages.assign(3, "News") == "news-3"
+  expect pages.assign(2, each("News", "news?", "News 2")) == "news-2"
+}
+
+test "an edit beyond the length limit keeps the slug" {
+  var pages = Registry<Int>.new(Rules.new(7))
+  _ = pages.assign(1, "Opening Hours")
+  expect pages.assign(2, "Opening Night") == "openi-2"
+  expect pages.assign(2, "Opening Day") == "openi-2"
+}
