@@ -51,7 +51,7 @@ pub fn Rules.new(
 pub fn Rules.is_reserved(self, slug: Str) -> Bool { @reserved.has(slug) }
 
 // Whether a slug may be issued, supposing that nobody has it.
-pub spec fn Rules.allows(self, slug: Str) -> Bool {
+pub fn Rules.allows(self, slug: Str) -> Bool {
   is_well_formed(slug) and slug.size <= @max_length and not @is_reserved(slug)
 }
 

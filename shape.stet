@@ -1,11 +1,11 @@
 // The shape of a slug, and the ways to build one that keep it.
 
 // Whether text is words of lower-case ASCII letters and digits, joined by single hyphens.
-pub spec fn is_well_formed(text: [u8]) -> Bool {
+pub fn is_well_formed(text: [u8]) -> Bool {
   text.size > 0
     and text[0] != '-'
     and text[text.size - 1] != '-'
-    and (every byte in text { byte is 'a'..='z' | '0'..='9' | '-' })
+    and text.all(byte => byte is 'a'..='z' | '0'..='9' | '-')
     and every i in 1..text.size { text[i - 1] != '-' or text[i] != '-' }
 }
 
@@ -39,8 +39,7 @@ pub fn shorten(slug: Str, limit: Int) -> Str {
   claim result == slug[..result.size]
   claim if slug.size <= limit { result == slug } else { result.size >= limit - 1 }
 
-  if slug.size <= limit { return slug }
-  slug[..if slug[limit - 1] == '-' { limit - 1 } else { limit }]
+  slug.first_bytes(if slug.get(limit - 1) == '-' { limit - 1 } else { limit })
 }
 
 // Adds a number to a stem, which is shortened to make room for it. Returns none if that would leave
