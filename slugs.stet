@@ -3,8 +3,9 @@
 
 pub module
 
+import ./numbering { Numbering }
 import ./rules
-import ./shape { is_well_formed, with_number }
+import ./shape { is_well_formed }
 import ./spelling
 
 pub type Rules = rules.Rules
@@ -23,6 +24,7 @@ pub type Registry<Owner: Key + Copy + Owned> {
   current: Map<Owner, Text>,
   // The slug that an owner got in place of a stem that was taken or reserved.
   numbered: Map<(Owner, Text), Text>,
+  numbering: Numbering,
 }
   claim every slug, owner in @issued { @rules.allows(slug) and @current.has(owner) }
   claim every owner, slug in @current { @issued.get(slug) == owner }
@@ -31,7 +33,7 @@ pub type Registry<Owner: Key + Copy + Owned> {
 pub fn Registry.new(take rules: Rules) -> Registry<Owner> {
   claim every slug: Text { result.owner_of(slug) is none }
 
-  Registry { rules, issued: Map(), current: Map(), numbered: Map() }
+  Registry { rules, issued: Map(), current: Map(), numbered: Map(), numbering: Numbering.new() }
 }
 
 // Gives an owner the slug for a title, and returns it. If the owner already has a slug, this is a
@@ -60,6 +62,7 @@ pub fn Registry.assign(edit self, owner: Owner, title: Str) -> Text fails Refusa
   @issued[slug] = owner
   @current[owner] = slug
   if slug != stem { @numbered[(owner, stem)] = slug }
+  @numbering.record(slug, other => is_free(other, @rules, @issued))
   slug
 }
 
@@ -96,15 +99,11 @@ fn Registry.free_slug(self, stem: Str) -> Text fails Refusal {
 
   claim if succeeds { @rules.allows(result) and not @issued.has(result) }
 
-  if @is_free(stem) { return stem }
-  var number: Size = 2
-  loop {
-    slug = with_number(stem, number, @rules.max_length) else fail :no_free_slug
-    if @is_free(slug) { return slug }
-    number += 1
-  }
+  if is_free(stem, @rules, @issued) { return stem }
+  @numbering.lowest_free(stem, @rules.max_length, slug => is_free(slug, @rules, @issued))
+    else fail :no_free_slug
 }
 
-fn Registry.is_free(self, slug: Str) -> Bool {
-  not @issued.has(slug) and not @rules.is_reserved(slug)
+fn is_free<Owner: Key + Copy + Owned>(slug: Str, rules: Rules, issued: Map<Text, Owner>) -> Bool {
+  not issued.has(slug) and not rules.is_reserved(slug)
 }

@@ -68,3 +68,14 @@ test "an edit beyond the length limit keeps the slug" {
   expect pages.assign(2, "Opening Night") == "openi-2"
   expect pages.assign(2, "Opening Day") == "openi-2"
 }
+
+// Trying each number in turn would take 300 million lookups.
+test "many owners with one title, or with titles that are cut alike, are numbered quickly" {
+  var pages = Registry<Int>.new(Rules.new(9))
+  for owner in 0..50_000 {
+    _ = pages.assign(owner, "Post {(owner / 2).to_radix(36, 4)}")
+  }
+
+  // Of the 25,000 that need a number, 160 get one digit, after post-00 to post-0j.
+  expect pages.slug_of(49_999) == "pos-{9 + 25_000 - 160}"
+}
