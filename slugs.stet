@@ -57,6 +57,23 @@ pub fn Registry.assign(edit self, owner: Owner, title: Str) -> Text fails Refusa
     other == owner or @slug_of(other) == (old self).slug_of(other)
   }
 
+  // The slug is remembered for this title, and so is every slug that was remembered before.
+  claim if succeeds { @earlier_slug(owner, @rules.stem(title)) == result }
+  claim every other: Owner {
+    every stem: Text {
+      if (old self).earlier_slug(other, stem) is some(slug) { @earlier_slug(other, stem) == slug }
+    }
+  }
+
+  // A title that can be spelled gets the owner's earlier slug, or else its stem if that's free.
+  claim if @rules.stem(title) returns stem {
+    if (old self).earlier_slug(owner, stem) is some(earlier) {
+      succeeds and result == earlier
+    } else if (old self).owner_of(stem) is none and not @rules.is_reserved(stem) {
+      succeeds and result == stem
+    }
+  }
+
   stem = @rules.stem(title)
   slug = @earlier_slug(owner, stem) else @free_slug(stem)
   @issued[slug] = owner
@@ -88,7 +105,7 @@ pub fn Registry.owner_of(self, slug: Str) -> Owner? { @issued.get(slug) }
 pub fn Registry.slug_of(self, owner: Owner) -> Text? { @current.get(owner) }
 
 // Returns the slug that an owner already has for a stem.
-fn Registry.earlier_slug(self, owner: Owner, stem: Text) -> Text? {
+internal fn Registry.earlier_slug(self, owner: Owner, stem: Text) -> Text? {
   if @numbered.get((owner, stem)) is some(slug) { return slug }
   if @owner_of(stem) == owner { stem } else { none }
 }
