@@ -3,6 +3,10 @@
 
 pub module
 
+part snapshot
+
+import bytes { Bytes }
+import json { Json }
 import ./numbering { Numbering }
 import ./rules
 import ./shape { is_well_formed }
@@ -17,18 +21,26 @@ pub type Refusal = rules.Refusal
 // Where a slug leads. `is_redirect` says that the slug isn't the owner's current one.
 pub data Target<Owner: Key + Copy + Owned> { owner: Owner, current: Text, is_redirect: Bool }
 
+// `in_place_of` is the stem that was taken or reserved, if the slug had to be numbered.
+data Grant<Owner: Key + Copy + Owned> { owner: Owner, in_place_of: Text? }
+
 // An old slug points at its owner and not at a newer slug, so redirects never form a chain.
 pub type Registry<Owner: Key + Copy + Owned> {
   pub readonly rules: Rules,
-  issued: Map<Text, Owner>,
+  issued: Map<Text, Grant<Owner>>,
   current: Map<Owner, Text>,
-  // The slug that an owner got in place of a stem that was taken or reserved.
+  // Finds a numbered slug by its owner and the stem that it's in place of.
   numbered: Map<(Owner, Text), Text>,
   numbering: Numbering,
 }
-  claim every slug, owner in @issued { @rules.allows(slug) and @current.has(owner) }
-  claim every owner, slug in @current { @issued.get(slug) == owner }
-  claim every key, slug in @numbered { @issued.get(slug) == key.0 }
+  claim every slug, grant in @issued { @rules.allows(slug) and @current.has(grant.owner) }
+  claim every owner, slug in @current { @issued.get(slug)?.owner == owner }
+  claim every key, slug in @numbered {
+    @issued.get(slug) is some(grant) and grant.owner == key.0 and grant.in_place_of == key.1
+  }
+  claim every slug, grant in @issued {
+    if grant.in_place_of is some(stem) { @numbered.get((grant.owner, stem)) == slug }
+  }
 
 pub fn Registry.new(take rules: Rules) -> Registry<Owner> {
   claim every slug: Text { result.owner_of(slug) is none }
@@ -75,8 +87,13 @@ pub fn Registry.assign(edit self, owner: Owner, title: Str) -> Text fails Refusa
   }
 
   stem = @rules.stem(title)
-  slug = @earlier_slug(owner, stem) else @free_slug(stem)
-  @issued[slug] = owner
+  if @earlier_slug(owner, stem) is some(earlier) {
+    @current[owner] = earlier
+    return earlier
+  }
+
+  slug = @free_slug(stem)
+  @issued[slug] = Grant { owner, in_place_of: if slug == stem { none } else { stem } }
   @current[owner] = slug
   if slug != stem { @numbered[(owner, stem)] = slug }
   @numbering.record(slug, other => is_free(other, @rules, @issued))
@@ -93,13 +110,13 @@ pub fn Registry.resolve(self, slug: Str) -> Target<Owner>? {
       and target.is_redirect == (slug != target.current)
   }
 
-  owner = try @issued.get(slug)
+  owner = try @owner_of(slug)
   current = @current[owner]
   Target { owner, current, is_redirect: slug != current }
 }
 
 // Returns the owner of a slug, current or old, or none if it was never issued.
-pub fn Registry.owner_of(self, slug: Str) -> Owner? { @issued.get(slug) }
+pub fn Registry.owner_of(self, slug: Str) -> Owner? { @issued.get(slug)?.owner }
 
 // Returns an owner's current slug, or none if it has never had one.
 pub fn Registry.slug_of(self, owner: Owner) -> Text? { @current.get(owner) }
@@ -121,6 +138,10 @@ fn Registry.free_slug(self, stem: Str) -> Text fails Refusal {
     else fail :no_free_slug
 }
 
-fn is_free<Owner: Key + Copy + Owned>(slug: Str, rules: Rules, issued: Map<Text, Owner>) -> Bool {
+fn is_free<Owner: Key + Copy + Owned>(
+  slug: Str,
+  rules: Rules,
+  issued: Map<Text, Grant<Owner>>,
+) -> Bool {
   not issued.has(slug) and not rules.is_reserved(slug)
 }

@@ -23,7 +23,7 @@ table Title | text: Str {
 const reserved: List<Str> = ["new", "a-4", "ab-9", "a-12"]
 
 // A crowd is a dozen new owners with one title, which takes the numbers to two digits.
-type Step = assign(Owner, Title) | crowd(Title)
+type Step = assign(Owner, Title) | crowd(Title) | restart
 
 data Grant { owner: Int, stem: Text, slug: Text }
 
@@ -82,6 +82,7 @@ test "the registry agrees with a log of its grants" (limit: Limit, steps: [Step;
       :crowd(title) => for member in 0..12 {
         assign_in_both(edit registry, edit model, 100 * (at + 1) + member, title.text)
       }
+      :restart => registry = Registry<Int>.restore(registry.rules, registry.snapshot())
     }
 
     expect_same_targets(registry, model)

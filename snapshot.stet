@@ -1,0 +1,85 @@
+// Exports a registry as plain rows, and restores it from them.
+part of slugs
+
+// One issued slug. `in_place_of` is the stem that a numbered slug stands in for, which is how its
+// owner gets it back. It can be written as JSON or bytes if Owner can.
+pub data Row<Owner: Key + Copy + Owned> {
+  slug: Text,
+  owner: Owner,
+  is_current: Bool,
+  in_place_of: Text? = none,
+}
+
+pub Row<Owner: Json> is Json
+pub Row<Owner: Bytes<For>> is Bytes
+
+pub table Defect | message: Str {
+  malformed      | "isn't lower-case letters and digits joined by single hyphens"
+  too_long       | "is longer than max_length"
+  reserved       | "is reserved"
+  repeated       | "is listed twice"
+  repeated_stem  | "is in place of the same stem as another of its owner's slugs"
+  second_current | "is its owner's second current slug"
+  no_current     | "has an owner with no current slug"
+}
+
+// The row that stopped a restore, and what's wrong with it.
+pub data RestoreError { slug: Text, defect: Defect }
+
+pub RestoreError is Shown {
+  fn text(self) -> Text { "the slug \"{@slug}\" {@defect.message}" }
+}
+
+// Returns a row for every slug, in the order they were issued. The rules aren't included.
+pub fn Registry.snapshot(self) -> List<Row<Owner>> {
+  @issued.map((slug, grant) => Row {
+    slug,
+    owner: grant.owner,
+    is_current: @current[grant.owner] == slug,
+    in_place_of: grant.in_place_of,
+  })
+}
+
+// Rebuilds a registry from a snapshot's rows, in any order. The rules may differ from those that
+// issued the slugs, as long as they allow every one. A bad row is never skipped, since its slug
+// could then pass to someone else.
+pub fn Registry.restore(take rules: Rules, rows: [Row<Owner>]) -> Registry<Owner>
+    fails RestoreError {
+  var issued = Map<Text, Grant<Owner>>(), current = Map<Owner, Text>()
+  var numbered = Map<(Owner, Text), Text>(), numbering = Numbering.new()
+  for at, row in rows {
+    invariant every slug, grant in issued {
+      any done in rows[..at] { done.slug == slug and done.owner == grant.owner }
+    }
+
+    Row { slug, owner, is_current, in_place_of } = row
+    if defect_of(slug, rules) is some(defect) { fail RestoreError { slug, defect } }
+    if issued.has(slug) { fail RestoreError { slug, defect: :repeated } }
+    issued[slug] = Grant { owner, in_place_of }
+    numbering.record(slug, other => is_free(other, rules, issued))
+
+    if is_current {
+      if current.has(owner) { fail RestoreError { slug, defect: :second_current } }
+      current[owner] = slug
+    }
+
+    if in_place_of is some(stem) {
+      if numbered.has((owner, stem)) { fail RestoreError { slug, defect: :repeated_stem } }
+      numbered[(owner, stem)] = slug
+    }
+  }
+
+  if rows.first_where(row => not current.has(row.owner)) is some(row) {
+    fail RestoreError { slug: row.slug, defect: :no_current }
+  }
+
+  Registry { rules, issued, current, numbered, numbering }
+}
+
+fn defect_of(slug: Str, rules: Rules) -> Defect? {
+  claim (result is none) == rules.allows(slug)
+
+  if not is_well_formed(slug) { return :malformed }
+  if slug.size > rules.max_length { return :too_long }
+  if rules.is_reserved(slug) { :reserved } else { none }
+}

@@ -1,0 +1,77 @@
+import bytes
+import json
+import slugs { Defect, Registry, RestoreError, Row, Rules, Target }
+
+fn newsroom() -> Registry<Int> {
+  var pages = Registry<Int>.new(Rules.new(20, reserved: ["admin"]))
+  for (owner, title) in [(1, "News"), (2, "News"), (2, "Admin")] { _ = pages.assign(owner, title) }
+  pages
+}
+
+const saved = """
+  [\{"slug":"news","owner":1,"is_current":true},
+  \{"slug":"news-2","owner":2,"is_current":false,"in_place_of":"news"},
+  \{"slug":"admin-2","owner":2,"is_current":true,"in_place_of":"admin"}]
+  """
+
+test "a snapshot can be saved as JSON or as bytes" {
+  rows = newsroom().snapshot()
+  expect json.encode(rows) == saved.replace("\n", "")
+  expect json.decode<List<Row<Int>>>(saved) == rows
+  expect bytes.try_decode<List<Row<Int>>>(bytes.encode(rows)) == rows
+}
+
+test "a restored registry carries on, whatever the order of its rows" {
+  before = newsroom()
+  rows = if each(false, true) { before.snapshot().reversed() } else { before.snapshot() }
+  var pages = Registry<Int>.restore(before.rules, rows)
+  expect pages.snapshot() == rows
+  expect pages.resolve("news-2") == Target { owner: 2, current: "admin-2", is_redirect: true }
+  expect pages.assign(3, "News") == "news-3"
+  expect pages.assign(2, "News") == "news-2"
+}
+
+test "an owner keeps its numbered slug when the word is no longer reserved" {
+  var pages = Registry<Int>.restore(Rules.new(20), newsroom().snapshot())
+  expect pages.assign(2, "Admin") == "admin-2"
+  expect pages.assign(3, "Admin") == "admin"
+  expect pages.assign(2, "Admin") == "admin-2"
+}
+
+test "new rules have to allow every slug, even a redirect" {
+  rows = newsroom().snapshot()
+  expect Registry<Int>.restore(Rules.new(6), rows) fails RestoreError {
+    slug: "admin-2",
+    defect: :too_long,
+  }
+
+  expect Registry<Int>.restore(Rules.new(7, reserved: ["news-2"]), rows) fails RestoreError {
+    slug: "news-2",
+    defect: :reserved,
+  }
+}
+
+fn expect_refused(extra: Row<Int>, defect: Defect) {
+  pages = newsroom()
+  _ = Registry<Int>.restore(pages.rules, pages.snapshot() + [extra]) catch e {
+    expect e == RestoreError { slug: extra.slug, defect }
+    return
+  }
+
+  panic("the row was accepted")
+}
+
+test "a row that isn't a slug is refused" {
+  slug = each("", "Up", "-a", "a-", "a--b", "a/b", "é")
+  expect_refused(Row { slug, owner: 3, is_current: true }, :malformed)
+}
+
+test "rows that contradict each other are refused" {
+  expect_refused(Row { slug: "news", owner: 3, is_current: true }, :repeated)
+  expect_refused(Row { slug: "b", owner: 1, is_current: true }, :second_current)
+  expect_refused(Row { slug: "b", owner: 3, is_current: false }, :no_current)
+  expect_refused(
+    Row { slug: "b", owner: 2, is_current: false, in_place_of: "news" },
+    :repeated_stem,
+  )
+}
