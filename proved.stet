@@ -34,11 +34,30 @@ pub fn return_to_title(edit registry: Registry<Int>, first: Request, between: [R
   again == slug
 }
 
+// A snapshot can always be restored under its own rules. Every slug then leads where it did, and
+// every owner has the same slugs to return to.
+pub fn round_trip(registry: Registry<Int>) -> Registry<Int> {
+  claim succeeds
+  claim if succeeds {
+    every slug: Text { result.resolve(slug) == registry.resolve(slug) }
+  }
+
+  claim if succeeds {
+    every owner: Int {
+      every stem: Text {
+        result.earlier_slug(owner, stem) == registry.earlier_slug(owner, stem)
+      }
+    }
+  }
+
+  Registry<Int>.restore(registry.rules, registry.snapshot())
+}
+
 // Generic code is proved for the types that the package gives it, so this adds Text to Int.
 pub fn with_text_owner(rules: slugs.Rules, owner: Text, title: Str) -> Bool {
   claim if succeeds { result }
 
   var registry = Registry<Text>.new(rules)
   slug = registry.assign(owner, title)
-  registry.resolve(slug)?.owner == owner
+  Registry<Text>.restore(rules, registry.snapshot()).resolve(slug)?.owner == owner
 }

@@ -32,6 +32,9 @@ pub RestoreError is Shown {
 
 // Returns a row for every slug, in the order they were issued. The rules aren't included.
 pub fn Registry.snapshot(self) -> List<Row<Owner>> {
+  claim @is_described_by(result)
+  claim are_consistent(result, @rules)
+
   @issued.map((slug, grant) => Row {
     slug,
     owner: grant.owner,
@@ -45,12 +48,27 @@ pub fn Registry.snapshot(self) -> List<Row<Owner>> {
 // could then pass to someone else.
 pub fn Registry.restore(take rules: Rules, rows: [Row<Owner>]) -> Registry<Owner>
     fails RestoreError {
+  claim if are_consistent(rows, old rules) { succeeds }
+  claim if succeeds {
+    result.is_described_by(rows) and identical(result.rules, old rules)
+  }
+
   var issued = Map<Text, Grant<Owner>>(), current = Map<Owner, Text>()
   var numbered = Map<(Owner, Text), Text>(), numbering = Numbering.new()
   for at, row in rows {
     invariant every slug, grant in issued {
-      any done in rows[..at] { done.slug == slug and done.owner == grant.owner }
+      any done in rows[..at] {
+        done.slug == slug and done.owner == grant.owner and done.in_place_of == grant.in_place_of
+      }
     }
+
+    invariant every owner, slug in current {
+      any done in rows[..at] {
+        done.slug == slug and done.owner == owner and done.is_current
+      }
+    }
+
+    invariant every done in rows[..at] { agrees_with(done, issued, current) }
 
     Row { slug, owner, is_current, in_place_of } = row
     if defect_of(slug, rules) is some(defect) { fail RestoreError { slug, defect } }
@@ -82,4 +100,38 @@ fn defect_of(slug: Str, rules: Rules) -> Defect? {
   if not is_well_formed(slug) { return :malformed }
   if slug.size > rules.max_length { return :too_long }
   if rules.is_reserved(slug) { :reserved } else { none }
+}
+
+// Whether the rows say exactly what the registry holds.
+internal spec fn Registry.is_described_by(self, rows: [Row<Owner>]) -> Bool {
+  (every row in rows { agrees_with(row, @issued, @current) }) and every slug, _ in @issued {
+    any row in rows { row.slug == slug }
+  }
+}
+
+spec fn agrees_with<Owner: Key + Copy + Owned>(
+  row: Row<Owner>,
+  issued: Map<Text, Grant<Owner>>,
+  current: Map<Owner, Text>,
+) -> Bool {
+  issued.get(row.slug) is some(grant)
+    and grant.owner == row.owner
+    and grant.in_place_of == row.in_place_of
+    and row.is_current == (current.get(row.owner) == row.slug)
+}
+
+// Whether the rules allow every row, each owner has a current slug, and no two rows clash.
+spec fn are_consistent<Owner: Key + Copy + Owned>(rows: [Row<Owner>], rules: Rules) -> Bool {
+  (every row in rows { rules.allows(row.slug) })
+    and (every row in rows {
+      any other in rows { other.owner == row.owner and other.is_current }
+    })
+    and every i, a in rows {
+      every j in 0..i { not clash(a, rows[j]) }
+    }
+}
+
+spec fn clash<Owner: Key + Copy + Owned>(a: Row<Owner>, b: Row<Owner>) -> Bool {
+  is_same_stem = a.in_place_of is not none and a.in_place_of == b.in_place_of
+  a.slug == b.slug or (a.owner == b.owner and (is_same_stem or (a.is_current and b.is_current)))
 }
