@@ -8,8 +8,9 @@ const first_number = 2
 
 // A longer number may not fit in an Int, and no registry is large enough to count up to one.
 const max_digits = 18
+const max_number = 999_999_999_999_999_999
 
-type RunLength = Int where it >= 1
+type RunLength = Int where 1 <= it <= max_number
 
 pub type Numbering {
   // For the first slug of a series, how many slugs from there on are known not to be free. A slug
@@ -27,12 +28,14 @@ pub fn Numbering.lowest_free(self, stem: Str, limit: Int, is_free: pure fn(Str) 
     is_well_formed(slug) and slug.size <= limit and is_free(slug)
   }
 
-  var number: Size = first_number
-  loop {
+  var number = first_number
+  while number <= max_number {
     slug = try with_number(stem, number, limit)
     if is_free(slug) { return slug }
     number += (@runs.get(slug) else 1)
   }
+
+  panic("more slugs are taken than a registry can hold")
 }
 
 // Call this after a slug is issued. It goes by the slug's text, since a title such as "Top 10"

@@ -44,8 +44,8 @@ pub fn shorten(slug: Str, limit: Int) -> Str {
 
 // Adds a number to a stem, which is shortened to make room for it. Returns none if that would leave
 // nothing of the stem.
-pub fn with_number(stem: Str, number: Size, limit: Int) -> Text? {
-  proved require is_well_formed(stem) and limit >= 1
+pub fn with_number(stem: Str, number: Int, limit: Int) -> Text? {
+  proved require is_well_formed(stem) and number >= 0 and limit >= 1
 
   claim if result is some(slug) { is_well_formed(slug) and slug.size <= limit }
 

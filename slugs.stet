@@ -3,6 +3,8 @@
 
 pub module
 
+must only panic explicitly
+
 part snapshot
 
 import bytes { Bytes }
@@ -43,6 +45,7 @@ pub type Registry<Owner: Key + Copy + Owned> {
   }
 
 pub fn Registry.new(take rules: Rules) -> Registry<Owner> {
+  claim identical(result.rules, old rules)
   claim every slug: Text { result.owner_of(slug) is none }
 
   Registry { rules, issued: Map(), current: Map(), numbered: Map(), numbering: Numbering.new() }
@@ -51,6 +54,7 @@ pub fn Registry.new(take rules: Rules) -> Registry<Owner> {
 // Gives an owner the slug for a title, and returns it. If the owner already has a slug, this is a
 // rename, and the old one becomes a redirect.
 pub fn Registry.assign(edit self, owner: Owner, title: Str) -> Text fails Refusal {
+  claim terminates
   claim if fails { identical(self, old self) }
   claim identical(@rules, old @rules)
   claim if succeeds { @rules.allows(result) }

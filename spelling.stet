@@ -44,6 +44,7 @@ pub fn Speller.new(transliterations: [(Str, Str)], unknown: Unknown) -> Speller 
 
 // Returns the title's words, which are empty if it has no letters or digits.
 pub fn Speller.spell(self, title: Str) -> Text fails Unspellable {
+  claim terminates
   claim if succeeds { result.size == 0 or is_well_formed(result) }
 
   text = folded(title)
@@ -79,6 +80,8 @@ fn Speller.add_from_table(self, edit words: Words, edit rest: Str) -> Bool {
 // Spells a character by the parts that Unicode gives it, such as "e" and an accent for "é", or "f"
 // and "i" for "ﬁ". Returns false if one of them can't be spelled.
 fn Speller.add_parts(self, edit words: Words, char: Char) -> Bool {
+  claim terminates
+
   parts = unicode.fold_simple(unicode.nfkd("{char}"))
 
   // A fraction is a word of its own, or "1½" would read as "11-2".
