@@ -79,3 +79,11 @@ test "many owners with one title, or with titles that are cut alike, are numbere
   // Of the 25,000 that need a number, 160 get one digit, after post-00 to post-0j.
   expect pages.slug_of(49_999) == "pos-{9 + 25_000 - 160}"
 }
+
+test "the limit can be a single character, or as large as an Int" {
+  var tiny = Registry<Int>.new(Rules.new(1)), roomy = Registry<Int>.new(Rules.new(Int.max_value()))
+  expect tiny.assign(1, "A b") == "a"
+  expect tiny.assign(2, "A") fails :no_free_slug
+  expect roomy.assign(1, "A b") == "a-b"
+  expect roomy.assign(2, "A b") == "a-b-2"
+}
