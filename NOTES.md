@@ -10,3 +10,12 @@
 4. An owner who returns to an earlier title gets its earlier slug back.
 5. A refused request changes nothing.
 6. A registry that's exported and restored under the same rules answers as it did before.
+
+## Other rules
+- Titles with the same stem count as the same title, so a change of case or punctuation, or one beyond the length limit, keeps the slug.
+- A title that spells out one of its owner's slugs, as "News 2" does `news-2`, gets that slug, unless the owner already has a numbered one for that title.
+- Reserved words are whole slugs. Reserving `admin` leaves `admin-2` and `admin-guide` free.
+- `resolve` matches exactly, so `News` doesn't find `news`.
+- The cut at the limit may fall inside a word, but never leaves a hyphen at the end.
+- A character with no transliteration refuses the title even if it lies beyond the limit. The refusal names it in lower case.
+- Rows can be restored in any order. One bad row refuses them all.

@@ -1,2 +1,61 @@
 # slugs
-Turns titles into short, readable, unique identifiers, and remembers them through renames.
+Turns titles into short, readable, unique slugs, and remembers them through renames, so that every slug ever issued still leads straight to its original owner. Use it for a site's article addresses or a chat server's channel names.
+
+Add it to a program with `stet add PATH_TO_THIS_FOLDER local/slugs`.
+
+```stet
+import json
+import local/slugs { Registry, Row, Rules }
+
+fn main() {
+  rules = Rules.new(max_length: 60, reserved: ["admin"], transliterations: [("ß", "ss")])
+  var pages = Registry<Int>.new(rules)  // The owner can be any type that can be a Map's key.
+
+  Console.print(pages.assign(1, "Café Opening Hours"))  // cafe-opening-hours
+  Console.print(pages.assign(1, "Große Pause"))  // grosse-pause
+  Console.print(pages.assign(2, "Cafe opening hours"))  // cafe-opening-hours-2
+
+  saved = json.encode(pages.snapshot())
+  restored = Registry<Int>.restore(rules, json.decode<List<Row<Int>>>(saved))
+  if restored.resolve("cafe-opening-hours") is some(target) and target.is_redirect {
+    Console.print("page {target.owner} is now at {target.current}")  // page 1 is now at grosse-pause
+  }
+}
+```
+demo/main.stet is a longer example, which handles refusals.
+
+| Call | What it does |
+|-|-|
+| `Rules.new(max_length, reserved, transliterations, unknown)` | Only the limit is required. Fails with a `TableError` if the table contradicts itself, or has an entry that's empty or doesn't give ASCII. |
+| `rules.stem(title)` | Spells a title and cuts it to the limit, without asking whether it's free. |
+| `assign(owner, title)` | Registers or renames an owner, and returns its slug. Fails with a `Refusal`: `:empty_title`, `:no_transliteration(char)` or `:no_free_slug`. |
+| `resolve(slug)` | Returns the slug's `owner`, that owner's `current` slug and `is_redirect`, or none. |
+| `owner_of(slug)`, `slug_of(owner)` | Return just the owner, or just the current slug, or none. |
+| `snapshot()` | Returns a plain `Row` for each slug, to save as JSON, as bytes or in a table. |
+| `Registry<Owner>.restore(rules, rows)` | Rebuilds a registry, or fails with a `RestoreError` that names the slug at fault. |
+
+A registry is a value in memory, and saving it is up to you. Save a new slug before you publish it, and keep every row: `restore` can't tell that a redirect's row has been lost.
+
+## How a title is spelled
+A slug is words of `a` to `z` and `0` to `9`, joined by single hyphens.
+- Your table comes first, and its longest match wins. An entry may have several characters, as `("c++", "cpp")` does, and case doesn't matter.
+- Accents, apostrophes and invisible characters are dropped, and styled letters such as ﬁ become plain ones.
+- Spaces, punctuation and symbols, emoji among them, separate words.
+- Any other character, such as ß, ø or 東, needs an entry. Without one the title is refused, unless you pass `unknown: :skip` to leave such characters out.
+
+The words are cut at the limit, which gives the *stem*. If that's reserved or someone else's, it gets the lowest free number from 2 up, and is shortened to make room. With a limit of 4, "News" gives `news`, `ne-2` and so on to `n-99`, and is then refused.
+
+## What's proved
+These hold for any run of requests. They're checked for owners that are Ints, and the claims on each call for Text too.
+- Every issued slug resolves to its original owner and that owner's current slug, which is never itself a redirect. No slug passes to someone else.
+- An issued slug has the shape above, so it's never empty. It's within the limit, and isn't one of the reserved words as you wrote them.
+- An owner that returns to an earlier title gets the same slug back. Otherwise, a stem that's free is granted as it is.
+- A refused request changes nothing, and no request changes another owner's slug.
+- A snapshot can always be restored under the same rules. Every slug then leads where it did, and owners have the same slugs to return to. Whatever rows `restore` accepts, the registry holds exactly those and keeps the rules above.
+- `assign` always ends, and no index or sum in the package goes out of range. It checks at run time that a number stays under 10^18.
+
+## What's only tested
+- Which words a title is spelled as, and that a reserved word is also matched in other spellings, such as "Sign In" for `sign-in`.
+- That a taken stem gets the lowest free number, and is refused only when none fits. tests/model.tests compares this with a plain model, across restores too.
+- Writing rows as JSON or bytes, and which defect a bad row is refused for.
+- Speed. In test/large.stet, a million owners with the same title take about a second, and so do a million renames of one owner.
