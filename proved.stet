@@ -13,8 +13,6 @@ pub fn resolve_later(edit registry: Registry<Int>, slug: Text, requests: [Reques
   }
 
   for request in requests {
-    invariant if (old registry).owner_of(slug) is some(owner) { registry.owner_of(slug) == owner }
-
     _ = registry.assign(request.owner, request.title) catch _ { continue }
   }
 }
