@@ -44,6 +44,11 @@ test "a slug that's taken, a redirect or reserved gets the lowest free number" {
   expect pages.assign(5, "News 2") == "news-2-2"
 }
 
+test "styled letters spell a reserved word as plain ones do" {
+  var pages = Registry<Int>.new(Rules.new(60, reserved: ["admin"]))
+  expect pages.assign(1, "Ⓐdmin") == "admin-2"
+}
+
 test "the stem is shortened as the number grows, until nothing of it would be left" {
   var pages = Registry<Int>.new(Rules.new(4))
   slugs = List.filled_by(99, owner => pages.assign(owner, "News"))

@@ -82,7 +82,7 @@ fn Speller.add_from_table(self, edit words: Words, edit rest: Str) -> Bool {
 fn Speller.add_parts(self, edit words: Words, char: Char) -> Bool {
   claim terminates
 
-  parts = unicode.fold_simple(unicode.nfkd("{char}"))
+  parts = unicode.fold_simple(unicode.nfkd("{plain_letter(char) else char}"))
 
   // A fraction is a word of its own, or "1½" would read as "11-2".
   if parts.contains("\u{2044}") { words.end_word() }
@@ -105,13 +105,31 @@ fn add_plain(edit words: Words, char: Char) -> Bool {
     words.add(byte)
   } else if is_silent(char) {
     return true
-  } else if char.is_space() or unicode.is_punctuation_or_symbol(char) {
+  } else if is_separator(char) {
     words.end_word()
   } else {
     return false
   }
 
   true
+}
+
+fn is_separator(char: Char) -> Bool {
+  char.is_space() or (unicode.is_punctuation_or_symbol(char) and plain_letter(char) is none)
+}
+
+// The A of each alphabet that Unicode counts as symbols: in brackets, circles, boxes or outline.
+// Ⓐ is missing because it's folded to ⓐ.
+const symbol_alphabets: List<Char> = ['⒜', 'ⓐ', '🄐', '🄰', '🅐', '🅰', '\u{1ccd6}']
+
+// Returns the letter that a character of one of those alphabets shows.
+fn plain_letter(char: Char) -> Char? {
+  for first in symbol_alphabets {
+    position = Int(char) - Int(first)
+    if 0 <= position < 26 { return Char(u8('a') + u8(position)) }
+  }
+
+  none
 }
 
 // Whether a character is left out without ending its word. Marks other than accents aren't, since

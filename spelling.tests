@@ -10,6 +10,43 @@ test "accents and styled letters need no table" {
   expect spelled("1½ cups") == "1-1-2-cups"
 }
 
+test "a letter in a circle, a box or brackets is a letter, though Unicode calls it a symbol" {
+  expect spelled(each("Ⓐdmin", "ⓐⓓⓜⓘⓝ", "⒜⒟⒨⒤⒩", "🄐dmin", "🄰🄳🄼🄸🄽", "🅐🅓🅜🅘🅝", "🅰\u{fe0f}dmin"))
+    == "admin"
+}
+
+test "each of those alphabets runs from a to z, and the table applies to its letters" {
+  first = Int(each('⒜', 'Ⓐ', 'ⓐ', '🄐', '🄰', '🅐', '🅰', '\u{1ccd6}'))
+  alphabet = Text.from_chars(List.filled_by(26, i => char_at(first + i)))
+  expect spelled(alphabet) == "abcdefghijklmnopqrstuvwxyz"
+  expect spelled(alphabet, [("w", "vv")]) == "abcdefghijklmnopqrstuvvvxyz"
+}
+
+fn char_at(code: Int) -> Char { Char.of(u32(code)) else panic("it isn't a surrogate") }
+
+test "an entry for a styled letter leaves the plain one alone" {
+  expect spelled("Ⓜ map", [("Ⓜ", "metro")]) == "metro-map"
+}
+
+test "a sign that's made of letters is still a symbol" {
+  expect spelled("a{each("©", "®", "™", "℃", "🄪", "🅊", "🆊", "🆗", "🇫🇷", "㊗")}b") == "a-b"
+}
+
+test "in all of Unicode, only two signs are a style of one ASCII letter and aren't spelled as it" {
+  speller = Speller.new([], :skip)
+  var misspelled = ""
+  for code in 0x80..=0x10ffff {
+    char = Char.of(u32(code)) else continue
+    plain = unicode.nfkd("{char}").lower_ascii()
+    if plain.size == 1 and plain[0].is_letter() and speller.spell("x{char}x") != "x{plain}x" {
+      misspelled.push_char(char)
+    }
+  }
+
+  // These belong to no alphabet, and are signs like © and ®.
+  expect misspelled == "🄫🄬"
+}
+
 test "spaces, punctuation and symbols end a word" {
   expect spelled("«One»—two\u{a0}three\u{3000}four™five🎉six\n7") == "one-two-three-four-five-six-7"
   expect spelled("../a/%2e?b#c") == "a-2e-b-c"
