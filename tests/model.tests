@@ -1,10 +1,10 @@
 // Compares the registry with a slow, plain model, which calls none of the package's code.
-import slugs { Registry, Rules }
+import slugs { Registry, RestoreError, Rules }
 
 type Owner = Int where 0 <= it <= 3
 type Limit = Int where 1 <= it <= 9
 
-// These collide with each other once they're cut or numbered.
+// These collide with each other once they're spelled, cut or numbered.
 table Title | text: Str {
   a         | "A"
   a_2       | "a 2"
@@ -18,17 +18,67 @@ table Title | text: Str {
   ab_2      | "ab 2"
   new       | "New"
   nothing   | "?"
+  ae        | "æ"
+  ae_cd     | "æ cd"
 }
 
-const reserved: List<Str> = ["new", "a-4", "ab-9", "a-12"]
+// The words that may be reserved: stems, numbered slugs, and some that are both.
+table Word | text: Str {
+  new      | "new"
+  a        | "a"
+  ab_cd    | "ab-cd"
+  a_2      | "a-2"
+  a_3      | "a-3"
+  a_4      | "a-4"
+  ab_9     | "ab-9"
+  a_10     | "a-10"
+  a_12     | "a-12"
+}
+
+// What the table says about æ.
+table Entry | replacement: Str? {
+  missing   | none
+  a         | "a"
+  ab        | "ab"
+  dropped   | ""
+}
+
+data Settings { limit: Limit, reserved: List<Word>, entry: Entry }
+
+// Each of these restores the registry, under rules that differ in one way or not at all.
+type Change = reserve(Word) | release(Word) | release_all | limit(Limit) | entry(Entry) | nothing
 
 // A crowd is a dozen new owners with one title, which takes the numbers to two digits.
-type Step = assign(Owner, Title) | crowd(Title) | restart
+type Step = assign(Owner, Title) | crowd(Title) | restart(Change, Bool)
 
 data Grant { owner: Int, stem: Text, slug: Text }
 
 // The model is a log of every request that was granted.
-type Model { limit: Int, log: List<Grant> = [] }
+type Model { settings: Settings, log: List<Grant> = [] }
+
+fn Settings.rules(self) -> Rules {
+  reserved = @reserved.map(word => word.text)
+  replacement = @entry.replacement else return Rules.new(@limit, reserved)
+  Rules.new(@limit, reserved, [("æ", replacement)])
+}
+
+fn Settings.after(self, change: Change) -> Settings {
+  match change {
+    :reserve(word) => Settings { ..self, reserved: @reserved + [word] }
+    :release(word) => Settings { ..self, reserved: @reserved.filter(other => other != word) }
+    :release_all => Settings { ..self, reserved: [] }
+    :limit(limit) => Settings { ..self, limit }
+    :entry(entry) => Settings { ..self, entry }
+    :nothing => self
+  }
+}
+
+fn Settings.is_reserved(self, slug: Str) -> Bool { @reserved.any(word => word.text == slug) }
+
+fn Settings.stem(self, title: Str) -> Text {
+  spelled = title.lower_ascii().replace("æ", @entry.replacement else "")
+  cut(spelled.replace(",", "").replace("?", "").trim().replace(" ", "-"), @limit)
+}
 
 fn cut(text: Str, size: Int) -> Text { text.first_bytes(size).trim_suffix("-") }
 
@@ -41,9 +91,9 @@ fn Model.choose(self, owner: Int, stem: Str) -> Text? {
   }
 
   var slug: Text = stem, number = 1
-  while reserved.has(slug) or @owner_of(slug) is not none {
+  while @settings.is_reserved(slug) or @owner_of(slug) is not none {
     number += 1
-    room = @limit - "-{number}".size
+    room = @settings.limit - "-{number}".size
     if room < 1 { return none }
     slug = "{cut(stem, room)}-{number}"
   }
@@ -52,9 +102,10 @@ fn Model.choose(self, owner: Int, stem: Str) -> Text? {
 }
 
 fn assign_in_both(edit registry: Registry<Int>, edit model: Model, owner: Int, title: Str) {
-  words = title.lower_ascii().replace(",", "").replace("?", "").replace(" ", "-")
-  stem = cut(words, model.limit)
-  if model.choose(owner, stem) is some(slug) {
+  stem = model.settings.stem(title)
+  if title.contains("æ") and model.settings.entry is :missing {
+    expect registry.assign(owner, title) fails :no_transliteration('æ')
+  } else if model.choose(owner, stem) is some(slug) {
     expect registry.assign(owner, title) == slug
     model.log.push(Grant { owner, stem, slug })
   } else if stem.is_empty() {
@@ -62,6 +113,26 @@ fn assign_in_both(edit registry: Registry<Int>, edit model: Model, owner: Int, t
   } else {
     expect registry.assign(owner, title) fails :no_free_slug
   }
+}
+
+// If the new rules are refused, the old ones stay.
+fn restart_both(
+  edit registry: Registry<Int>,
+  edit model: Model,
+  change: Change,
+  is_reversed: Bool,
+) {
+  next = model.settings.after(change)
+  rows = if is_reversed { registry.snapshot().reversed() } else { registry.snapshot() }
+  registry = Registry<Int>.restore(next.rules(), rows) catch RestoreError(e) {
+    expect model.owner_of(e.slug) is not none
+    expect (e.defect is :too_long and e.slug.size > next.limit)
+      or (e.defect is :reserved and next.is_reserved(e.slug))
+    return
+  }
+
+  expect model.log.all(grant => grant.slug.size <= next.limit and not next.is_reserved(grant.slug))
+  model.settings = next
 }
 
 fn expect_same_targets(registry: Registry<Int>, model: Model) {
@@ -74,17 +145,54 @@ fn expect_same_targets(registry: Registry<Int>, model: Model) {
   }
 }
 
-test "the registry agrees with a log of its grants" (limit: Limit, steps: [Step; 12]) {
-  var registry = Registry<Int>.new(Rules.new(limit, reserved)), model = Model { limit }
+fn expect_agreement(settings: Settings, steps: [Step]) {
+  var registry = Registry<Int>.new(settings.rules()), model = Model { settings }
   for at, step in steps {
     match step {
       :assign(owner, title) => assign_in_both(edit registry, edit model, owner, title.text)
       :crowd(title) => for member in 0..12 {
         assign_in_both(edit registry, edit model, 100 * (at + 1) + member, title.text)
       }
-      :restart => registry = Registry<Int>.restore(registry.rules, registry.snapshot())
+      :restart(change, is_reversed) => restart_both(edit registry, edit model, change, is_reversed)
     }
 
     expect_same_targets(registry, model)
+  }
+
+  // A random step seldom returns to a title, so at the end every owner returns to each of its own.
+  for grant in model.log {
+    if model.settings.stem(grant.stem) == grant.stem {
+      expect registry.assign(grant.owner, grant.stem) == grant.slug
+    }
+  }
+}
+
+test "the registry agrees with a log of its grants" (limit: Limit, steps: [Step; 12]) {
+  reserved: List<Word> = [:new, :a_4, :ab_9, :a_12]
+  expect_agreement(Settings { limit, reserved, entry: :missing }, steps)
+}
+
+test "it agrees whatever rules it starts with" (settings: Settings, steps: [Step; 12]) {
+  expect_agreement(settings, steps)
+}
+
+test "it agrees in every short history with one change of reserved words" {
+  titles = [Title.a, :a_2, :a_3]
+  settings = Settings { limit: each(3, 9), reserved: [each(Word.a, Word.a_2)], entry: :missing }
+  change = each(Change.release_all, Change.reserve(:a_3))
+  for first in titles {
+    for second in titles {
+      for third in titles {
+        for owners in 0..4 {
+          expect_agreement(settings, [
+            :assign(0, first),
+            :assign(owners % 2, second),
+            :restart(change, false),
+            :assign(owners / 2, third),
+            :restart(:nothing, true),
+          ])
+        }
+      }
+    }
   }
 }

@@ -38,6 +38,36 @@ test "an owner keeps its numbered slug when the word is no longer reserved" {
   expect pages.assign(2, "Admin") == "admin-2"
 }
 
+test "a number that's no longer reserved is issued, though higher ones were before it" {
+  var pages = Registry<Int>.new(Rules.new(20, reserved: ["news-3"]))
+  for owner in 1..=4 { _ = pages.assign(owner, "News") }
+  pages = Registry<Int>.restore(Rules.new(20), pages.snapshot())
+  expect pages.assign(5, "News") == "news-3"
+  expect pages.assign(6, "News") == "news-6"
+}
+
+test "an owner can have both a stem and a slug in place of it, each for its own title" {
+  var pages = Registry<Int>.new(Rules.new(20, reserved: ["news", "news-2"]))
+  expect pages.assign(1, "News 2") == "news-2-2"
+  rules = Rules.new(20, reserved: ["news"])
+  pages = Registry<Int>.restore(rules, pages.snapshot())
+  expect pages.assign(1, "News") == "news-2"
+  pages = Registry<Int>.restore(rules, pages.snapshot())
+  expect pages.assign(1, "News 2") == "news-2-2"
+  expect pages.assign(1, "News") == "news-2"
+}
+
+test "a title that new rules spell differently is a new title, and its old slug redirects" {
+  var pages = Registry<Int>.new(Rules.new(5))
+  expect pages.assign(1, "Grün Tee") == "grun"
+  (rules, slug) =
+    each((Rules.new(20), "grun-tee"), (Rules.new(5, transliterations: [("ü", "ue")]), "gruen"))
+
+  pages = Registry<Int>.restore(rules, pages.snapshot())
+  expect pages.assign(1, "Grün Tee") == slug
+  expect pages.resolve("grun") == Target { owner: 1, current: slug, is_redirect: true }
+}
+
 test "new rules have to allow every slug, even a redirect" {
   rows = newsroom().snapshot()
   expect Registry<Int>.restore(Rules.new(6), rows) fails RestoreError {
