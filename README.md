@@ -50,12 +50,12 @@ These hold for any run of requests. They're checked for owners that are Ints, an
 - Every issued slug resolves to its original owner and that owner's current slug, which is never itself a redirect. No slug passes to someone else.
 - An issued slug has the shape above, so it's never empty. It's within the limit, and isn't one of the reserved words as you wrote them.
 - An owner that returns to an earlier title gets the same slug back. Otherwise, a stem that's free is granted as it is.
+- A stem that's taken or reserved gets the lowest number from 2 up that makes it free, after as much of the stem as fits. It's refused only when no number that fits is free.
 - A refused request changes nothing, and no request changes another owner's slug.
 - A snapshot can always be restored under the same rules. Every slug then leads where it did, and owners have the same slugs to return to. Whatever rows `restore` accepts, the registry holds exactly those and keeps the rules above.
 - `assign` always ends, and no index or sum in the package goes out of range. It checks at run time that a number stays under 10^18.
 
 ## What's only tested
 - Which words a title is spelled as, and that a reserved word is also matched in other spellings, such as "Sign In" for `sign-in`.
-- That a taken stem gets the lowest free number, and is refused only when none fits. tests/model.tests compares this with a plain model, across restores too.
 - Writing rows as JSON or bytes, and which defect a bad row is refused for.
 - Speed. In test/large.stet, a million owners with the same title take about a second, and so do a million renames of one owner.

@@ -38,6 +38,7 @@ pub fn shorten(slug: Str, limit: Int) -> Str {
   claim is_well_formed(result) and result.size <= limit
   claim result == slug[..result.size]
   claim if slug.size <= limit { result == slug } else { result.size >= limit - 1 }
+  claim result == cut_to(slug, limit)
 
   slug.first_bytes(if slug.get(limit - 1) == '-' { limit - 1 } else { limit })
 }
@@ -48,8 +49,74 @@ pub fn with_number(stem: Str, number: Int, limit: Int) -> Text? {
   proved require is_well_formed(stem) and number >= 0 and limit >= 1
 
   claim if result is some(slug) { is_well_formed(slug) and slug.size <= limit }
+  claim (result is not none) == (room_beside(number, limit) >= 1)
+  claim if result is some(slug) {
+    slug == joined(cut_to(stem, room_beside(number, limit)), number)
+  }
 
   suffix = "-{number}"
   if suffix.size >= limit { return none }
   shorten(stem, limit - suffix.size) + suffix
+}
+
+// The first `size` characters of some words, less any hyphen at the end.
+pub spec fn cut_to(words: [u8], size: Int) -> [u8] {
+  if size < 1 { return [] }
+  if words.size <= size { return words }
+  if words[size - 1] == '-' { words[..size - 1] } else { words[..size] }
+}
+
+// How many characters of a stem fit before a hyphen and a number.
+pub spec fn room_beside(number: Int, limit: Int) -> Int { limit - 1 - width(number) }
+
+pub spec fn width(number: Int) -> Int { decimal(max(number, 0)).size }
+
+pub spec fn joined(prefix: [u8], number: Int) -> [u8] { prefix + ['-'] + decimal(max(number, 0)) }
+
+// What comes before a slug's last hyphen, and the number that comes after it.
+pub spec fn prefix_in(slug: [u8]) -> [u8] { slug[..slug.find_last('-') else 0] }
+
+pub spec fn number_in(slug: [u8]) -> Int {
+  hyphen = slug.find_last('-') else return 0
+  value_of_digits(slug[hyphen + 1..], 10)
+}
+
+// Whether a slug is one of those that a stem may get when it's taken or reserved: as much of the
+// stem as fits, a hyphen, and a number from 2 up.
+pub spec fn is_numbered_from(slug: [u8], stem: [u8], limit: Int) -> Bool {
+  number = number_in(slug)
+  room = room_beside(number, limit)
+  number >= 2 and room >= 1 and slug == joined(cut_to(stem, room), number)
+}
+
+// A prefix and a number can be read back from the slug that they make.
+pub proof fn joined_reads_back(prefix: [u8], number: Int) {
+  require number >= 0
+
+  claim prefix_in(joined(prefix, number)) == prefix
+  claim number_in(joined(prefix, number)) == number
+
+  slug = joined(prefix, number)
+  prove slug[prefix.size] == '-'
+  prove every i in prefix.size + 1..slug.size { slug[i] != '-' }
+  prove slug.find_last('-') == prefix.size
+  prove slug[prefix.size + 1..] == decimal(number)
+  decimal_back(number)
+}
+
+pub proof fn width_is_below_power(number: Int, digits: Int) {
+  require number >= 0, digits >= 1
+
+  claim (width(number) <= digits) == (number < Int(10).power(digits))
+
+  if number >= 10 and digits > 1 { width_is_below_power(number / 10, digits - 1) }
+}
+
+pub proof fn width_grows(low: Int, high: Int) {
+  require 0 <= low <= high
+
+  claim width(low) <= width(high)
+
+  width_is_below_power(low, width(high))
+  width_is_below_power(high, width(high))
 }

@@ -11,7 +11,7 @@ import bytes { Bytes }
 import json { Json }
 import ./numbering { Numbering }
 import ./rules
-import ./shape { is_well_formed }
+import ./shape { is_numbered_from, is_well_formed, number_in }
 import ./spelling
 
 pub type Rules = rules.Rules
@@ -42,6 +42,10 @@ pub type Registry<Owner: Key + Copy + Owned> {
   }
   claim every slug, grant in @issued {
     if grant.in_place_of is some(stem) { @numbered.get((grant.owner, stem)) == slug }
+  }
+  // The search for a number never skips one that's free.
+  claim every slug: Text {
+    if @numbering.skips(slug) { not is_free(slug, @rules, @issued) }
   }
 
 pub fn Registry.new(take rules: Rules) -> Registry<Owner> {
@@ -81,12 +85,17 @@ pub fn Registry.assign(edit self, owner: Owner, title: Str) -> Text fails Refusa
     }
   }
 
-  // A title that can be spelled gets the owner's earlier slug, or else its stem if that's free.
+  // A title that can be spelled gets the owner's earlier slug, or else its stem if that's free, or
+  // else the lowest number that is. It's refused only if no number that fits is free.
   claim if @rules.stem(title) returns stem {
     if (old self).earlier_slug(owner, stem) is some(earlier) {
       succeeds and result == earlier
-    } else if (old self).owner_of(stem) is none and not @rules.is_reserved(stem) {
+    } else if (old self).is_available(stem) {
       succeeds and result == stem
+    } else if succeeds {
+      (old self).is_lowest_available(result, stem)
+    } else {
+      fails :no_free_slug and (old self).has_no_number_for(stem)
     }
   }
 
@@ -136,6 +145,13 @@ fn Registry.free_slug(self, stem: Str) -> Text fails Refusal {
   proved require is_well_formed(stem) and stem.size <= @rules.max_length
 
   claim if succeeds { @rules.allows(result) and not @issued.has(result) }
+  claim if @is_available(stem) {
+    succeeds and result == stem
+  } else if succeeds {
+    @is_lowest_available(result, stem)
+  } else {
+    fails :no_free_slug and @has_no_number_for(stem)
+  }
 
   if is_free(stem, @rules, @issued) { return stem }
   @numbering.lowest_free(stem, @rules.max_length, slug => is_free(slug, @rules, @issued))
@@ -148,4 +164,24 @@ fn is_free<Owner: Key + Copy + Owned>(
   issued: Map<Text, Grant<Owner>>,
 ) -> Bool {
   not issued.has(slug) and not rules.is_reserved(slug)
+}
+
+// This is `is_free` as a user would see it. They're kept apart so that one checks the other.
+internal spec fn Registry.is_available(self, slug: Str) -> Bool {
+  @owner_of(slug) is none and not @rules.is_reserved(slug)
+}
+
+// Whether a slug has the lowest number of those that are available to a stem.
+internal spec fn Registry.is_lowest_available(self, slug: Str, stem: Str) -> Bool {
+  is_numbered_from(slug, stem, @rules.max_length) and @is_available(slug) and every other: Text {
+    if is_numbered_from(other, stem, @rules.max_length) and @is_available(other) {
+      number_in(slug) <= number_in(other)
+    }
+  }
+}
+
+internal spec fn Registry.has_no_number_for(self, stem: Str) -> Bool {
+  every slug: Text {
+    if is_numbered_from(slug, stem, @rules.max_length) { not @is_available(slug) }
+  }
 }

@@ -69,6 +69,9 @@ pub fn Registry.restore(take rules: Rules, rows: [Row<Owner>]) -> Registry<Owner
     }
 
     invariant every done in rows[..at] { agrees_with(done, issued, current) }
+    invariant every slug: Text {
+      if numbering.skips(slug) { not is_free(slug, rules, issued) }
+    }
 
     Row { slug, owner, is_current, in_place_of } = row
     if defect_of(slug, rules) is some(defect) { fail RestoreError { slug, defect } }
