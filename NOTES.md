@@ -19,3 +19,6 @@
 - The cut at the limit may fall inside a word, but never leaves a hyphen at the end.
 - A character with no transliteration refuses the title even if it lies beyond the limit. The refusal names it in lower case.
 - Rows can be restored in any order. One bad row refuses them all.
+- A row with an `in_place_of` is refused as `:wrong_stem` unless its slug is that stem with a number from 2 up, shortened as some limit would shorten it. The stem may be longer than today's limit.
+- An owner has at most one row for each stem, which is a row's `in_place_of` or else its slug. A second is refused as `:repeated_stem`.
+- `restore` doesn't ask why a slug was numbered, or why lower numbers were passed over, since those may have been reserved at the time.

@@ -53,6 +53,7 @@ pub fn Numbering.lowest_free(self, stem: Str, limit: Int, is_free: pure fn(Str) 
   }
 
   claim if result is some(slug) { is_numbered_from(slug, stem, limit) }
+  claim if result is some(slug) and slug != stem and stem.size <= limit { stands_for(slug, stem) }
   claim every other: Text {
     if is_numbered_from(other, stem, limit) and is_free(other) {
       result is some(slug) and number_in(slug) <= number_in(other)
@@ -74,6 +75,7 @@ pub fn Numbering.lowest_free(self, stem: Str, limit: Int, is_free: pure fn(Str) 
 
     slug = try with_number(stem, number, limit)
     proof joined_reads_back(cut_to(stem, room_beside(number, limit)), number)
+    proof if stem.size <= limit { lowest_limit_will_do(slug, stem, limit) }
     if is_free(slug) { return slug }
 
     length = @runs.get(slug) else 1
@@ -129,4 +131,39 @@ pub fn Numbering.record(edit self, slug: Str, is_free: pure fn(Str) -> Bool) {
   proof width_is_below_power(next - 1, digits.size)
   prove if next > first { width(next - 1) == width(first) } by { width_grows(first, next - 1) }
   if next > first { @runs[first_slug] = next - first }
+}
+
+// Whether a slug could have been issued in place of a stem, under some limit. The limit may have
+// changed since, so this tries the lowest that holds them both.
+pub fn can_stand_for(slug: Str, stem: Str) -> Bool {
+  claim result == stands_for(slug, stem)
+
+  proof joined_reads_back(
+    cut_to(stem, room_beside(number_in(slug), max(slug.size, stem.size))),
+    number_in(slug),
+  )
+  if slug == stem or not is_well_formed(stem) { return false }
+  (_, some(digits)) = slug.cut_last('-') else return false
+  proof if stands_for(slug, stem) {
+    prove digits == decimal(number_in(slug))
+    number_reads_back(number_in(slug), 0)
+  }
+
+  number = digits.bytes.parse_digits(10) else return false
+  first_number <= number <= max_number
+    and with_number(stem, number, max(slug.size, stem.size)) == slug
+}
+
+pub spec fn stands_for(slug: Str, stem: Str) -> Bool {
+  slug != stem
+    and is_well_formed(stem)
+    and is_numbered_from(slug, stem, max(slug.size, stem.size))
+    and number_in(slug) <= max_number
+}
+
+// The lowest limit that holds a slug and its stem gives that slug, if any limit does.
+proof fn lowest_limit_will_do(slug: Str, stem: Str, limit: Int) {
+  require is_well_formed(stem), stem.size <= limit, is_numbered_from(slug, stem, limit)
+
+  claim is_numbered_from(slug, stem, max(slug.size, stem.size))
 }

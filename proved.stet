@@ -48,7 +48,10 @@ pub fn round_trip(registry: Registry<Int>) -> Registry<Int> {
     }
   }
 
-  Registry<Int>.restore(registry.rules, registry.snapshot())
+  rows = registry.snapshot()
+  restored = Registry<Int>.restore(registry.rules, rows)
+  proof slugs.same_rows_same_answers(registry, restored, rows)
+  restored
 }
 
 // Generic code is proved for the types that the package gives it, so this adds Text to Int.

@@ -9,7 +9,7 @@ part snapshot
 
 import bytes { Bytes }
 import json { Json }
-import ./numbering { Numbering }
+import ./numbering { Numbering, can_stand_for, stands_for }
 import ./rules
 import ./shape { is_numbered_from, is_well_formed, number_in }
 import ./spelling
@@ -43,6 +43,11 @@ pub type Registry<Owner: Key + Copy + Owned> {
   claim every slug, grant in @issued {
     if grant.in_place_of is some(stem) { @numbered.get((grant.owner, stem)) == slug }
   }
+  claim every slug, grant in @issued {
+    if grant.in_place_of is some(stem) {
+      stands_for(slug, stem) and not has_as_stem(grant.owner, stem, @issued)
+    }
+  }
   // The search for a number never skips one that's free.
   claim every slug: Text {
     if @numbering.skips(slug) { not is_free(slug, @rules, @issued) }
@@ -75,6 +80,11 @@ pub fn Registry.assign(edit self, owner: Owner, title: Str) -> Text fails Refusa
 
   claim every other: Owner {
     other == owner or @slug_of(other) == (old self).slug_of(other)
+  }
+
+  // No title gets a slug that's unrelated to it, whatever rows the registry was restored from.
+  claim if succeeds {
+    result == @rules.stem(title) or stands_for(result, @rules.stem(title))
   }
 
   // The slug is remembered for this title, and so is every slug that was remembered before.
@@ -145,6 +155,7 @@ fn Registry.free_slug(self, stem: Str) -> Text fails Refusal {
   proved require is_well_formed(stem) and stem.size <= @rules.max_length
 
   claim if succeeds { @rules.allows(result) and not @issued.has(result) }
+  claim if succeeds { result == stem or stands_for(result, stem) }
   claim if @is_available(stem) {
     succeeds and result == stem
   } else if succeeds {
@@ -164,6 +175,15 @@ fn is_free<Owner: Key + Copy + Owned>(
   issued: Map<Text, Grant<Owner>>,
 ) -> Bool {
   not issued.has(slug) and not rules.is_reserved(slug)
+}
+
+// Whether an owner was granted a stem as it is, and not as a numbered slug for some other stem.
+fn has_as_stem<Owner: Key + Copy + Owned>(
+  owner: Owner,
+  stem: Str,
+  issued: Map<Text, Grant<Owner>>,
+) -> Bool {
+  issued.get(stem) is some(grant) and grant.owner == owner and grant.in_place_of is none
 }
 
 // This is `is_free` as a user would see it. They're kept apart so that one checks the other.

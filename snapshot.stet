@@ -18,9 +18,10 @@ pub table Defect | message: Str {
   too_long       | "is longer than max_length"
   reserved       | "is reserved"
   repeated       | "is listed twice"
-  repeated_stem  | "is in place of the same stem as another of its owner's slugs"
+  repeated_stem  | "is for the same stem as another of its owner's slugs"
   second_current | "is its owner's second current slug"
   no_current     | "has an owner with no current slug"
+  wrong_stem     | "isn't a numbered form of the stem that it's in place of"
 }
 
 // The row that stopped a restore, and what's wrong with it.
@@ -49,6 +50,7 @@ pub fn Registry.snapshot(self) -> List<Row<Owner>> {
 pub fn Registry.restore(take rules: Rules, rows: [Row<Owner>]) -> Registry<Owner>
     fails RestoreError {
   claim if are_consistent(rows, old rules) { succeeds }
+  claim if succeeds { are_consistent(rows, old rules) }
   claim if succeeds {
     result.is_described_by(rows) and identical(result.rules, old rules)
   }
@@ -69,6 +71,16 @@ pub fn Registry.restore(take rules: Rules, rows: [Row<Owner>]) -> Registry<Owner
     }
 
     invariant every done in rows[..at] { agrees_with(done, issued, current) }
+    invariant every i in 0..at {
+      every j in 0..i { rows[i].slug != rows[j].slug }
+    }
+
+    invariant every slug, grant in issued {
+      if grant.in_place_of is some(stem) {
+        stands_for(slug, stem) and numbered.get((grant.owner, stem)) == slug
+      }
+    }
+
     invariant every slug: Text {
       if numbering.skips(slug) { not is_free(slug, rules, issued) }
     }
@@ -85,6 +97,7 @@ pub fn Registry.restore(take rules: Rules, rows: [Row<Owner>]) -> Registry<Owner
     }
 
     if in_place_of is some(stem) {
+      if not can_stand_for(slug, stem) { fail RestoreError { slug, defect: :wrong_stem } }
       if numbered.has((owner, stem)) { fail RestoreError { slug, defect: :repeated_stem } }
       numbered[(owner, stem)] = slug
     }
@@ -92,6 +105,24 @@ pub fn Registry.restore(take rules: Rules, rows: [Row<Owner>]) -> Registry<Owner
 
   if rows.first_where(row => not current.has(row.owner)) is some(row) {
     fail RestoreError { slug: row.slug, defect: :no_current }
+  }
+
+  // Otherwise the stem's title would lead to the numbered slug, and not to the one that it was
+  // given.
+  for (owner, stem), slug in numbered {
+    if has_as_stem(owner, stem, issued) { fail RestoreError { slug, defect: :repeated_stem } }
+  }
+
+  prove every row in rows {
+    if row.in_place_of is some(stem) {
+      stands_for(row.slug, stem)
+        and numbered.get((row.owner, stem)) == row.slug
+        and not has_as_stem(row.owner, stem, issued)
+    }
+  }
+
+  prove every i, a in rows {
+    every j in 0..i { not clash(a, rows[j]) }
   }
 
   Registry { rules, issued, current, numbered, numbering }
@@ -103,6 +134,28 @@ fn defect_of(slug: Str, rules: Rules) -> Defect? {
   if not is_well_formed(slug) { return :malformed }
   if slug.size > rules.max_length { return :too_long }
   if rules.is_reserved(slug) { :reserved } else { none }
+}
+
+// Two registries that hold the same rows give the same answers, whatever their rules.
+internal proof fn same_rows_same_answers<Owner: Key + Copy + Owned>(
+  a: Registry<Owner>,
+  b: Registry<Owner>,
+  rows: [Row<Owner>],
+) {
+  require a.is_described_by(rows), b.is_described_by(rows)
+
+  claim every slug: Text { a.owner_of(slug) == b.owner_of(slug) }
+  claim every owner: Owner { a.slug_of(owner) == b.slug_of(owner) }
+  claim every owner: Owner {
+    every stem: Text { a.earlier_slug(owner, stem) == b.earlier_slug(owner, stem) }
+  }
+
+  prove every slug, grant in a.issued { b.issued.get(slug) == grant }
+  prove every slug, grant in b.issued { a.issued.get(slug) == grant }
+  prove every owner, slug in a.current { b.current.get(owner) == slug }
+  prove every owner, slug in b.current { a.current.get(owner) == slug }
+  prove every key, slug in a.numbered { b.numbered.get(key) == slug }
+  prove every key, slug in b.numbered { a.numbered.get(key) == slug }
 }
 
 // Whether the rows say exactly what the registry holds.
@@ -123,9 +176,13 @@ spec fn agrees_with<Owner: Key + Copy + Owned>(
     and row.is_current == (current.get(row.owner) == row.slug)
 }
 
-// Whether the rules allow every row, each owner has a current slug, and no two rows clash.
+// Whether the rules allow every row, each numbered slug fits its stem, each owner has a current
+// slug, and no two rows clash.
 spec fn are_consistent<Owner: Key + Copy + Owned>(rows: [Row<Owner>], rules: Rules) -> Bool {
   (every row in rows { rules.allows(row.slug) })
+    and (every row in rows {
+      if row.in_place_of is some(stem) { stands_for(row.slug, stem) }
+    })
     and (every row in rows {
       any other in rows { other.owner == row.owner and other.is_current }
     })
@@ -135,6 +192,6 @@ spec fn are_consistent<Owner: Key + Copy + Owned>(rows: [Row<Owner>], rules: Rul
 }
 
 spec fn clash<Owner: Key + Copy + Owned>(a: Row<Owner>, b: Row<Owner>) -> Bool {
-  is_same_stem = a.in_place_of is not none and a.in_place_of == b.in_place_of
+  is_same_stem = (a.in_place_of else a.slug) == (b.in_place_of else b.slug)
   a.slug == b.slug or (a.owner == b.owner and (is_same_stem or (a.is_current and b.is_current)))
 }

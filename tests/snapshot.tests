@@ -101,7 +101,78 @@ test "rows that contradict each other are refused" {
   expect_refused(Row { slug: "b", owner: 1, is_current: true }, :second_current)
   expect_refused(Row { slug: "b", owner: 3, is_current: false }, :no_current)
   expect_refused(
-    Row { slug: "b", owner: 2, is_current: false, in_place_of: "news" },
+    Row { slug: "news-3", owner: 2, is_current: false, in_place_of: "news" },
     :repeated_stem,
   )
+}
+
+test "a slug has to be a numbered form of the stem that it's in place of" {
+  (slug, stem) = each(
+    ("b-2", ""),
+    ("b-2", "b-2"),
+    ("b-2", "c"),
+    ("b-2", "B"),
+    ("b-2", "b-"),
+    ("b-2", "bé"),
+    ("b-2", "bcde"),
+    ("b", "news"),
+    ("b-c", "b"),
+    ("b-1", "b"),
+    ("b-02", "b"),
+    ("b-1000000000000000000", "b"),
+    ("b-99999999999999999999", "b"),
+  )
+
+  rows = [Row { slug, owner: 1, is_current: true, in_place_of: stem }]
+  expect Registry<Int>.restore(Rules.new(60), rows) fails RestoreError { slug, defect: :wrong_stem }
+}
+
+test "rows can't send a title away from the slug that its owner was given for it" {
+  (slug, defect) = each(("a", Defect.wrong_stem), ("b-2", Defect.repeated_stem))
+  var rows: List<Row<Int>> = [
+    Row { slug, owner: 1, is_current: true, in_place_of: "b" },
+    Row { slug: "b", owner: 1, is_current: false },
+  ]
+
+  if each(false, true) { rows.reverse() }
+  expect Registry<Int>.restore(Rules.new(60), rows) fails RestoreError { slug, defect }
+}
+
+test "a stem may be longer than the new limit, as long as its slug isn't" {
+  var pages = Registry<Int>.new(Rules.new(5, reserved: ["ab-cd"]))
+  expect pages.assign(1, "Ab cd") == "ab-2"
+  rows = Registry<Int>.restore(Rules.new(4), pages.snapshot()).snapshot()
+  pages = Registry<Int>.restore(Rules.new(5), rows)
+  expect pages.assign(1, "Ab cd") == "ab-2"
+}
+
+test "a numbered row is accepted exactly when requests under some limit would issue it" {
+  stems = [
+    "a", "ab", "abc", "abcd", "abcde", "a-b", "a-bc", "ab-c", "ab-cd", "a-2", "a-10", "a-b-2",
+  ]
+  var issued = Set<(Text, Text)>()
+  for stem in stems {
+    for limit in stem.size..=9 {
+      var pages = Registry<Int>.new(Rules.new(limit, reserved: [stem]))
+      for owner in 0..12 {
+        slug = pages.assign(owner, stem) catch :no_free_slug { break }
+        issued.add((slug, stem))
+      }
+    }
+  }
+
+  rules = Rules.new(60)
+  for stem in stems {
+    for prefix in stems {
+      for number in ["0", "1", "2", "02", "9", "10"] {
+        row = Row { slug: "{prefix}-{number}", owner: 1, is_current: true, in_place_of: stem }
+        expect is_accepted(rules, row) == issued.has((row.slug, stem))
+      }
+    }
+  }
+}
+
+fn is_accepted(rules: Rules, row: Row<Int>) -> Bool {
+  _ = Registry<Int>.restore(rules, [row]) catch _ { return false }
+  true
 }
