@@ -52,7 +52,9 @@ These hold for any run of requests. They're checked for owners that are Ints, an
 - An owner that returns to an earlier title gets the same slug back. Otherwise, a stem that's free is granted as it is.
 - A stem that's taken or reserved gets the lowest number from 2 up that makes it free, after as much of the stem as fits. It's refused only when no number that fits is free.
 - A refused request changes nothing, and no request changes another owner's slug.
-- A snapshot can always be restored under the same rules. Every slug then leads where it did, and owners have the same slugs to return to. Whatever rows `restore` accepts, the registry holds exactly those and keeps the rules above.
+- A snapshot can always be restored under the same rules. Every slug then leads where it did, and a request gets the same slug or refusal as it would have.
+- A snapshot can be restored under other rules exactly when they allow every slug in it. Every slug then leads where it did. An owner still gets its slug back for a title whose stem is the same, and a change of reserved words changes no stem.
+- `restore` accepts rows exactly when the rules allow each slug, each numbered slug fits the stem that it's in place of, each owner has one current slug, and no slug, or stem of one owner, is listed twice. The registry then holds exactly those rows and keeps the rules above.
 - `assign` always ends, and no index or sum in the package goes out of range. It checks at run time that a number stays under 10^18.
 
 ## What's only tested

@@ -1,5 +1,5 @@
 // Laws about several calls. This file is only here for its proofs, and users can't import it.
-import ./slugs { Registry }
+import ./slugs { Refusal, Registry, Rules, Unknown }
 
 pub data Request { owner: Int, title: Text }
 
@@ -48,14 +48,90 @@ pub fn round_trip(registry: Registry<Int>) -> Registry<Int> {
     }
   }
 
+  change_rules(registry, registry.rules)
+}
+
+// A restored registry answers a request as the original does, with the same slug or refusal.
+pub fn answer_after_restore(edit registry: Registry<Int>, request: Request) -> Bool {
+  claim succeeds and result
+
+  var restored = round_trip(registry)
+  answer(edit restored, request) == answer(edit registry, request)
+}
+
+type Answer = granted(Text) | refused(Refusal)
+
+fn answer(edit registry: Registry<Int>, request: Request) -> Answer {
+  :granted(registry.assign(request.owner, request.title) catch e { return :refused(e) })
+}
+
+// New rules are accepted exactly when they allow every issued slug. Every slug then leads where it
+// did, and every owner has the same slugs to return to.
+pub fn change_rules(registry: Registry<Int>, rules: Rules) -> Registry<Int> {
+  claim succeeds == every slug: Text { registry.owner_of(slug) is none or rules.allows(slug) }
+  claim if succeeds { identical(result.rules, rules) }
+  claim if succeeds {
+    every slug: Text { result.resolve(slug) == registry.resolve(slug) }
+  }
+
+  claim if succeeds {
+    every owner: Int {
+      every stem: Text {
+        result.earlier_slug(owner, stem) == registry.earlier_slug(owner, stem)
+      }
+    }
+  }
+
   rows = registry.snapshot()
-  restored = Registry<Int>.restore(registry.rules, rows)
+  restored = Registry<Int>.restore(rules, rows)
   proof slugs.same_rows_same_answers(registry, restored, rows)
   restored
 }
 
+pub type Event = request(Request) | new_rules(Rules)
+
+// However often the rules change in between, an owner that returns to a title gets the same slug,
+// if the last rules give that title the same stem.
+pub fn return_under_new_rules(
+  edit registry: Registry<Int>,
+  first: Request,
+  between: [Event],
+) -> Bool {
+  claim result
+
+  stem = registry.rules.stem(first.title) catch _ { return true }
+  slug = registry.assign(first.owner, first.title) catch _ { return true }
+  for event in between {
+    invariant registry.earlier_slug(first.owner, stem) == slug
+
+    match event {
+      :request(request) => _ = answer(edit registry, request)
+      :new_rules(rules) => registry = change_rules(registry, rules) catch _ { continue }
+    }
+  }
+
+  new_stem = registry.rules.stem(first.title) catch _ { return true }
+  new_stem != stem or answer(edit registry, first) == :granted(slug)
+}
+
+// A change of reserved words alone gives every title the same stem, so the law above applies.
+pub fn stem_with_other_reserved_words(
+  limit: slugs.MaxLength,
+  table: [(Str, Str)],
+  unknown: Unknown,
+  reserved: ([Str], [Str]),
+  title: Str,
+) -> Bool {
+  claim result
+
+  before = Rules.new(limit, reserved.0, table, unknown) catch _ { return true }
+  after = Rules.new(limit, reserved.1, table, unknown) catch _ { return false }
+  stem = before.stem(title) catch _ { return true }
+  stem == (after.stem(title) catch _ { return false })
+}
+
 // Generic code is proved for the types that the package gives it, so this adds Text to Int.
-pub fn with_text_owner(rules: slugs.Rules, owner: Text, title: Str) -> Bool {
+pub fn with_text_owner(rules: Rules, owner: Text, title: Str) -> Bool {
   claim if succeeds { result }
 
   var registry = Registry<Text>.new(rules)
