@@ -3,6 +3,17 @@ import ./slugs { Refusal, Registry, Rules, Unknown }
 
 pub data Request { owner: Int, title: Text }
 
+// A slug can be put in an address as it is, and can't be read there as anything but one name. This
+// doesn't use `Rules.allows`, so it would catch a slip in that.
+pub proof fn slug_is_safe(registry: Registry<Int>, slug: Text) {
+  require registry.resolve(slug) is not none
+
+  claim 1 <= slug.size <= registry.rules.max_length
+  claim not registry.rules.is_reserved(slug)
+  claim slug.percent_encode() == slug
+  claim not slug.has('.') and not slug.has('/') and slug[0] != '-'
+}
+
 // Whatever is asked for later, a slug leads to its first owner and to that owner's current slug.
 pub fn resolve_later(edit registry: Registry<Int>, slug: Text, requests: [Request]) {
   claim if (old registry).resolve(slug) is some(before) {

@@ -1,5 +1,5 @@
 // The user's choices: how titles are spelled, which words are reserved and how long a slug may be.
-import ./shape { is_well_formed, shorten }
+import ./shape { cut_to, is_well_formed, shorten }
 import ./spelling { Speller, TableError, Unknown, Unspellable }
 
 // A number of characters. A slug is ASCII, so it's a number of bytes too.
@@ -30,12 +30,28 @@ pub fn Rules.new(
 ) -> Rules fails TableError {
   claim if succeeds { result.max_length == max_length }
   claim if succeeds {
+    identical(result.speller, Speller.new(transliterations, unknown))
+  }
+
+  claim if succeeds {
     every word in reserved { result.is_reserved(word) }
+  }
+
+  // A word's other spellings are reserved too, and nothing else is.
+  claim if succeeds {
+    every slug: Text {
+      result.is_reserved(slug)
+        == any word in reserved { is_spelling_of(slug, word, result.speller) }
+    }
   }
 
   speller = Speller.new(transliterations, unknown)
   var words = Set<Text>()
-  for word in reserved {
+  for at, word in reserved {
+    invariant every slug: Text {
+      words.has(slug) == any done in reserved[..at] { is_spelling_of(slug, done, speller) }
+    }
+
     // The table may respell a word that other titles can still produce, so both forms are kept.
     words.add(word)
     words.add(word.lower_ascii())
@@ -48,6 +64,12 @@ pub fn Rules.new(
   Rules { max_length, reserved: words, speller }
 }
 
+spec fn is_spelling_of(slug: Str, word: Str, speller: Speller) -> Bool {
+  slug == word
+    or slug == word.lower_ascii()
+    or (speller.spell(word) returns spelled and slug == spelled)
+}
+
 pub fn Rules.is_reserved(self, slug: Str) -> Bool { @reserved.has(slug) }
 
 // Whether a slug may be issued, supposing that nobody has it.
@@ -58,6 +80,13 @@ pub fn Rules.allows(self, slug: Str) -> Bool {
 // Returns the slug that a title gets unless that's taken or reserved.
 pub fn Rules.stem(self, title: Str) -> Text fails Refusal {
   claim if succeeds { is_well_formed(result) and result.size <= @max_length }
+  claim if @speller.spell(title) returns words {
+    if words.is_empty() {
+      fails :empty_title
+    } else {
+      succeeds and result == cut_to(words, @max_length)
+    }
+  }
 
   words = @speller.spell(title) catch Unspellable(e) { fail :no_transliteration(e.char) }
   if words.is_empty() { fail :empty_title }

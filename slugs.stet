@@ -52,6 +52,12 @@ pub type Registry<Owner: Key + Copy + Owned> {
   claim every slug: Text {
     if @numbering.skips(slug) { not is_free(slug, @rules, @issued) }
   }
+  // No slug passes to someone else, even by a method that's added later.
+  claim every pub method {
+    every slug: Text {
+      if (old self).owner_of(slug) is some(first) { @owner_of(slug) == first }
+    }
+  }
 
 pub fn Registry.new(take rules: Rules) -> Registry<Owner> {
   claim identical(result.rules, old rules)
