@@ -26,6 +26,8 @@ pub type Speller {
   longest_source: Size,
   unknown: Unknown,
 }
+  // A search that starts at this size misses no entry.
+  claim every source, _ in @replacements { 1 <= source.size <= @longest_source }
 
 pub fn Speller.new(transliterations: [(Str, Str)], unknown: Unknown) -> Speller fails TableError {
   var replacements = Map<Text, List<Ascii>>(), longest_source: Size = 0

@@ -92,3 +92,17 @@ test "spelling a second time changes nothing" (chars: List<Char>) {
   once = spelled(Text.from_chars(chars), unknown: :skip)
   expect spelled(once) == once
 }
+
+test "in all of Unicode, no visible letter or digit is lost without a refusal" {
+  speller = Speller.new([], :refuse)
+  var lost = ""
+  for code in 0..=0x10ffff {
+    char = Char.of(u32(code)) else continue
+    if not (unicode.is_letter(char) or unicode.is_digit(char)) { continue }
+    words = speller.spell("{char}") catch _ { continue }
+    if words.is_empty() { lost.push_char(char) }
+  }
+
+  // Unicode counts two apostrophes and four invisible Hangul fillers as letters.
+  expect lost == "ʻʼ\u{115f}\u{1160}\u{3164}\u{ffa0}"
+}
