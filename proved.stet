@@ -141,11 +141,34 @@ pub fn stem_with_other_reserved_words(
   stem == (after.stem(title) catch _ { return false })
 }
 
-// Generic code is proved for the types that the package gives it, so this adds Text to Int.
+pub data Page { site: Text, id: Int }
+
+// Generic code is proved for the types that the package gives it, so these add a text, a record and
+// a tuple to Int.
 pub fn with_text_owner(rules: Rules, owner: Text, title: Str) -> Bool {
   claim if succeeds { result }
 
-  var registry = Registry<Text>.new(rules)
+  is_found_after_restore(rules, owner, title)
+}
+
+pub fn with_record_owner(rules: Rules, owner: Page, title: Str) -> Bool {
+  claim if succeeds { result }
+
+  is_found_after_restore(rules, owner, title)
+}
+
+pub fn with_tuple_owner(rules: Rules, owner: (Text, Int), title: Str) -> Bool {
+  claim if succeeds { result }
+
+  is_found_after_restore(rules, owner, title)
+}
+
+fn is_found_after_restore<Owner: Key + Copy + Owned>(
+  rules: Rules,
+  owner: Owner,
+  title: Str,
+) -> Bool {
+  var registry = Registry<Owner>.new(rules)
   slug = registry.assign(owner, title)
-  Registry<Text>.restore(rules, registry.snapshot()).resolve(slug)?.owner == owner
+  Registry<Owner>.restore(rules, registry.snapshot()).resolve(slug)?.owner == owner
 }
