@@ -62,11 +62,11 @@ pub fn Numbering.lowest_free(self, stem: Str, limit: Int, is_free: pure fn(Str) 
 
   var number = first_number
   while number <= max_number {
-    invariant number >= first_number
     invariant every other: Text {
       if is_numbered_from(other, stem, limit) and is_free(other) { number <= number_in(other) }
     }
 
+    // If this number doesn't fit, no higher one does.
     prove every other: Text {
       if number <= number_in(other) { width(number) <= width(number_in(other)) }
     } by {
@@ -75,19 +75,17 @@ pub fn Numbering.lowest_free(self, stem: Str, limit: Int, is_free: pure fn(Str) 
 
     slug = try with_number(stem, number, limit)
     proof joined_reads_back(cut_to(stem, room_beside(number, limit)), number)
-    proof if stem.size <= limit { lowest_limit_will_do(slug, stem, limit) }
     if is_free(slug) { return slug }
 
     length = @runs.get(slug) else 1
-    prove width(number + length - 1) == width(number)
+
+    // The numbers in a run have one width, so they all follow the same part of the stem.
     prove every other: Text {
       if is_numbered_from(other, stem, limit) and number <= number_in(other) < number + length {
         not is_free(other)
       }
     } by {
       width_grows(number_in(other), number + length - 1)
-      prove width(number_in(other)) == width(number)
-      prove is_in_run(other, slug, length)
       prove other == slug or @skips(other)
     }
 
@@ -112,6 +110,8 @@ pub fn Numbering.record(edit self, slug: Str, is_free: pure fn(Str) -> Bool) {
   first_slug = "{prefix}-{first}"
   proof joined_reads_back(prefix, first)
   prove first_slug == joined(prefix, first)
+
+  // The run stays in its series, since `first` and every number below `end` have the same width.
   prove width(first) == digits.size by {
     width_is_below_power(first, digits.size)
     if digits.size > 1 { width_is_below_power(first, digits.size - 1) }
@@ -138,32 +138,17 @@ pub fn Numbering.record(edit self, slug: Str, is_free: pure fn(Str) -> Bool) {
 pub fn can_stand_for(slug: Str, stem: Str) -> Bool {
   claim result == stands_for(slug, stem)
 
-  proof joined_reads_back(
-    cut_to(stem, room_beside(number_in(slug), max(slug.size, stem.size))),
-    number_in(slug),
-  )
   if slug == stem or not is_well_formed(stem) { return false }
   (_, some(digits)) = slug.cut_last('-') else return false
-  proof if stands_for(slug, stem) {
-    prove digits == decimal(number_in(slug))
-    number_reads_back(number_in(slug), 0)
-  }
-
   number = digits.bytes.parse_digits(10) else return false
   first_number <= number <= max_number
     and with_number(stem, number, max(slug.size, stem.size)) == slug
 }
 
+// What `can_stand_for` tests. `lowest_free` claims this of its slugs, so none of them is refused.
 pub spec fn stands_for(slug: Str, stem: Str) -> Bool {
   slug != stem
     and is_well_formed(stem)
     and is_numbered_from(slug, stem, max(slug.size, stem.size))
     and number_in(slug) <= max_number
-}
-
-// The lowest limit that holds a slug and its stem gives that slug, if any limit does.
-proof fn lowest_limit_will_do(slug: Str, stem: Str, limit: Int) {
-  require is_well_formed(stem), stem.size <= limit, is_numbered_from(slug, stem, limit)
-
-  claim is_numbered_from(slug, stem, max(slug.size, stem.size))
 }

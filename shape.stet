@@ -69,6 +69,7 @@ pub spec fn cut_to(words: [u8], size: Int) -> [u8] {
 // How many characters of a stem fit before a hyphen and a number.
 pub spec fn room_beside(number: Int, limit: Int) -> Int { limit - 1 - width(number) }
 
+// How many digits a number has.
 pub spec fn width(number: Int) -> Int { decimal(max(number, 0)).size }
 
 pub spec fn joined(prefix: [u8], number: Int) -> [u8] { prefix + ['-'] + decimal(max(number, 0)) }
@@ -95,13 +96,6 @@ pub proof fn joined_reads_back(prefix: [u8], number: Int) {
 
   claim prefix_in(joined(prefix, number)) == prefix
   claim number_in(joined(prefix, number)) == number
-
-  slug = joined(prefix, number)
-  prove slug[prefix.size] == '-'
-  prove every i in prefix.size + 1..slug.size { slug[i] != '-' }
-  prove slug.find_last('-') == prefix.size
-  prove slug[prefix.size + 1..] == decimal(number)
-  decimal_back(number)
 }
 
 pub proof fn width_is_below_power(number: Int, digits: Int) {

@@ -43,6 +43,7 @@ pub type Registry<Owner: Key + Copy + Owned> {
   claim every slug, grant in @issued {
     if grant.in_place_of is some(stem) { @numbered.get((grant.owner, stem)) == slug }
   }
+  // A numbered slug fits its stem, and is its owner's only slug for that stem.
   claim every slug, grant in @issued {
     if grant.in_place_of is some(stem) {
       stands_for(slug, stem) and not has_as_stem(grant.owner, stem, @issued)

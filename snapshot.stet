@@ -152,8 +152,6 @@ internal proof fn same_rows_same_answers<Owner: Key + Copy + Owned>(
 
   prove every slug, grant in a.issued { b.issued.get(slug) == grant }
   prove every slug, grant in b.issued { a.issued.get(slug) == grant }
-  prove every owner, slug in a.current { b.current.get(owner) == slug }
-  prove every owner, slug in b.current { a.current.get(owner) == slug }
   prove every key, slug in a.numbered { b.numbered.get(key) == slug }
   prove every key, slug in b.numbered { a.numbered.get(key) == slug }
 }
