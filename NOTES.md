@@ -1,6 +1,7 @@
 # Notes
 ## Open questions
 - **May the rules change during a registry's life?** SPEC.md doesn't say. Here they may, when it's restored. If an issued slug would then be reserved or too long, the restore is refused, since rules 1 and 3 couldn't both hold. Rule 4 holds across a change of reserved words, but a title that a new table or limit spells differently counts as a new title.
+- **May a new version of the package spell a title differently?** Here it may, to mend a mistake, and that counts as a new table. Letters such as Ⓐ used to be dropped, so an owner that got `dmin` for "Ⓐdmin" keeps that slug, but asking for the title again now gives it the stem `admin`.
 - **Can an owner be deleted?** SPEC.md has no deletion, so there's none. The application knows which of its owners are gone.
 
 ## What must always hold
@@ -10,6 +11,8 @@
 4. An owner who returns to an earlier title gets its earlier slug back.
 5. A refused request changes nothing.
 6. A registry that's exported and restored under the same rules answers as it did before.
+7. A stem that's taken or reserved gets the lowest free number, and is refused only when none fits.
+8. A title's slug is its stem or a numbered form of it, whatever rows were restored.
 
 ## Other rules
 - Titles with the same stem count as the same title, so a change of case or punctuation, or one beyond the length limit, keeps the slug.
@@ -17,6 +20,7 @@
 - Reserved words are whole slugs. Reserving `admin` leaves `admin-2` and `admin-guide` free.
 - `resolve` matches exactly, so `News` doesn't find `news`.
 - The cut at the limit may fall inside a word, but never leaves a hyphen at the end.
+- Of the styled letters that Unicode counts as symbols, only whole alphabets of A to Z are spelled, even where one is also an emoji, as 🅰 is. Flags separate words. Look-alikes that Unicode doesn't tie to a plain letter, such as the small capital ᴀ, need an entry.
 - A character with no transliteration refuses the title even if it lies beyond the limit. The refusal names it in lower case.
 - Rows can be restored in any order. One bad row refuses them all.
 - A row with an `in_place_of` is refused as `:wrong_stem` unless its slug is that stem with a number from 2 up, shortened as some limit would shorten it. The stem may be longer than today's limit.

@@ -46,18 +46,26 @@ A slug is words of `a` to `z` and `0` to `9`, joined by single hyphens.
 The words are cut at the limit, which gives the *stem*. If that's reserved or someone else's, it gets the lowest free number from 2 up, and is shortened to make room. With a limit of 4, "News" gives `news`, `ne-2` and so on to `n-99`, and is then refused.
 
 ## What's proved
-These hold for any run of requests. They're checked for owners that are Ints, and the claims on each call for Text too.
+These hold for any run of requests. They're checked for owners that are Ints. What one call does is also checked for a Text, a record and a tuple.
 - Every issued slug resolves to its original owner and that owner's current slug, which is never itself a redirect. No slug passes to someone else.
-- An issued slug has the shape above, so it's never empty. It's within the limit, and isn't one of the reserved words as you wrote them.
+- An issued slug has the shape above, so it's never empty and needs no escaping in an address. It's within the limit, and isn't reserved.
+- A reserved word is reserved as you wrote it, with A to Z in lower case, and as a title that says it would be spelled. Nothing else is reserved.
 - An owner that returns to an earlier title gets the same slug back. Otherwise, a stem that's free is granted as it is.
 - A stem that's taken or reserved gets the lowest number from 2 up that makes it free, after as much of the stem as fits. It's refused only when no number that fits is free.
+- A title's slug is always its stem or a numbered form of it, whatever rows the registry was restored from.
 - A refused request changes nothing, and no request changes another owner's slug.
-- A snapshot can always be restored under the same rules. Every slug then leads where it did, and a request gets the same slug or refusal as it would have.
+- A snapshot can always be restored under the same rules. Every slug then leads where it did, and the next request gets the same slug or refusal as it would have.
 - A snapshot can be restored under other rules exactly when they allow every slug in it. Every slug then leads where it did. An owner still gets its slug back for a title whose stem is the same, and a change of reserved words changes no stem.
-- `restore` accepts rows exactly when the rules allow each slug, each numbered slug fits the stem that it's in place of, each owner has one current slug, and no slug, or stem of one owner, is listed twice. The registry then holds exactly those rows and keeps the rules above.
-- `assign` always ends, and no index or sum in the package goes out of range. It checks at run time that a number stays under 10^18.
+- `restore` accepts rows exactly when the rules allow each slug, each numbered slug fits the stem that it's in place of, each owner has one current slug, no slug is listed twice, and no owner has two for one stem. The registry then holds exactly those rows and keeps the rules above.
+- `assign` always ends, and no index or sum in the package goes out of range.
+
+The proofs start from a title's words, and end at the rows. They say that the stem is those words cut at the limit, but not which words they are. Nor do they say that accepted rows are the ones that you saved: a row that's lost, or changed to another that could be true, isn't noticed.
+
+One thing is checked at run time: `assign` panics if a stem's number would reach 10^18.
 
 ## What's only tested
-- Which words a title is spelled as, and that a reserved word is also matched in other spellings, such as "Sign In" for `sign-in`.
-- Writing rows as JSON or bytes, and which defect a bad row is refused for.
+- Which words a title is spelled as, which titles can't be spelled, and which tables are refused. tests/spelling_model.tests compares spelling with a plain model, and spelling.tests tries every letter in Unicode.
+- That a whole run of requests gets the right answers across restores, while the reserved words, the limit and the table change. tests/model.tests compares this with a plain model.
+- Owners that are variants, lists or optionals.
+- Writing rows as JSON or bytes, the order of a snapshot's rows, and which defect a bad row is refused for.
 - Speed. In test/large.stet, a million owners with the same title take about a second, and so do a million renames of one owner.

@@ -29,7 +29,7 @@ test "an entry for a styled letter leaves the plain one alone" {
 }
 
 test "a sign that's made of letters is still a symbol" {
-  expect spelled("a{each("©", "®", "™", "℃", "🄪", "🅊", "🆊", "🆗", "🇫🇷", "㊗")}b") == "a-b"
+  expect spelled("a{each("©", "®", "™", "℃", "🄪", "🅊", "🆊", "🆗", "🇫🇷", "㊗", "㋐")}b") == "a-b"
 }
 
 test "in all of Unicode, only two signs are a style of one ASCII letter and aren't spelled as it" {
@@ -76,6 +76,7 @@ test "a letter's entry covers its accented and final forms" {
 
 test "a letter with no transliteration is refused, or skipped on request" {
   expect spelled("Straße") fails Unspellable { char: 'ß' }
+  expect spelled("ᴀdmin") fails Unspellable { char: 'ᴀ' }
   expect spelled("Ёж") fails Unspellable { char: 'ё' }
   expect spelled("कि", [("क", "k")]) fails Unspellable { char: '\u{93f}' }
   expect spelled("Straße 東京 2", unknown: :skip) == "strae-2"
