@@ -74,6 +74,12 @@ test "a letter's entry covers its accented and final forms" {
   expect spelled(each("Σοφός", "ΣΟΦΟΣ"), [("σ", "s"), ("ο", "o"), ("φ", "f")]) == "sofos"
 }
 
+test "an accented letter's entry covers it with a second accent, and inside a ligature" {
+  expect spelled("lǜ nǚ lù", [("ü", "v")]) == "lv-nv-lu"
+  expect spelled("Tiếng Việt", [("ê", "ee")]) == "tieeng-vieet"
+  expect spelled("ǅep", [("ž", "zh")]) == "dzhep"
+}
+
 test "a letter with no transliteration is refused, or skipped on request" {
   expect spelled("Straße") fails Unspellable { char: 'ß' }
   expect spelled("ᴀdmin") fails Unspellable { char: 'ᴀ' }
