@@ -80,6 +80,33 @@ test "an accented letter's entry covers it with a second accent, and inside a li
   expect spelled("ǅep", [("ž", "zh")]) == "dzhep"
 }
 
+test "in all of Unicode, no further accent hides the entry for a letter with one accent" {
+  for code in 0x80..=0x10ffff {
+    char = Char.of(u32(code)) else continue
+    if not unicode.is_letter(char) { continue }
+    [_, mark] = unicode.nfd("{char}").char_list() else continue
+    if unicode.category(mark) is not :nonspacing_mark { continue }
+
+    // Unicode puts some of these before a letter's own accent, and some after it.
+    speller = Speller.new([("{char}", "entry")], :refuse)
+    for accent in "\u{301}\u{304}\u{308}\u{31b}\u{323}\u{328}\u{331}\u{336}".chars {
+      expect speller.spell("{char}{accent}") == "entry"
+    }
+  }
+}
+
+test "in all of Unicode, a styled letter gets the entries of the letters that it's made of" {
+  for code in 0x80..=0x10ffff {
+    char = Char.of(u32(code)) else continue
+    plain = unicode.fold_simple(unicode.nfkc("{char}"))
+    if not unicode.is_letter(char) or unicode.nfkd("{char}") == unicode.nfd("{char}") { continue }
+
+    entries = plain.char_list().map(part => ("{part}", "u{Int(part)}"))
+    table = entries.map(entry => (entry.0[..], entry.1[..]))
+    expect spelled("{char}", table) == spelled(plain, table)
+  }
+}
+
 test "a letter with no transliteration is refused, or skipped on request" {
   expect spelled("Straße") fails Unspellable { char: 'ß' }
   expect spelled("ᴀdmin") fails Unspellable { char: 'ᴀ' }
