@@ -2,6 +2,7 @@
 ## Open questions
 - **May the rules change during a registry's life?** SPEC.md doesn't say. Here they may, when it's restored. If an issued slug would then be reserved or too long, the restore is refused, since rules 1 and 3 couldn't both hold. Rule 4 holds across a change of reserved words, but a title that a new table or limit spells differently counts as a new title.
 - **May a new version of the package spell a title differently?** Here it may, to mend a mistake, and that counts as a new table. Letters such as Ⓐ used to be dropped, so an owner that got `dmin` for "Ⓐdmin" keeps that slug, but asking for the title again now gives it the stem `admin`.
+- **Should an entry of several characters match other forms of them?** Here it matches only as written, apart from case, so `("c++", "cpp")` misses "Ｃ＋＋" and `("ου", "ou")` misses "ού". The same goes for the few letters that Unicode keeps as two characters, such as İ in lower case, and for an entry whose letter has two accents. Each form needs its own entry. Matching more would also make `("ου", "ou")` take "οϋ", which is two sounds.
 - **Can an owner be deleted?** SPEC.md has no deletion, so there's none. The application knows which of its owners are gone.
 
 ## What must always hold
@@ -21,6 +22,7 @@
 - `resolve` matches exactly, so `News` doesn't find `news`.
 - The cut at the limit may fall inside a word, but never leaves a hyphen at the end.
 - Of the styled letters that Unicode counts as symbols, only whole alphabets of A to Z are spelled, even where one is also an emoji, as 🅰 is. Flags separate words. Look-alikes that Unicode doesn't tie to a plain letter, such as the small capital ᴀ, need an entry.
+- If a letter has two accents, and each has an entry with that letter, the one that Unicode puts first wins: `ạ` before `â`, for "ậ".
 - A character with no transliteration refuses the title even if it lies beyond the limit. The refusal names it in lower case.
 - Rows can be restored in any order. One bad row refuses them all.
 - A row with an `in_place_of` is refused as `:wrong_stem` unless its slug is that stem with a number from 2 up, shortened as some limit would shorten it. The stem may be longer than today's limit.

@@ -56,7 +56,11 @@ pub fn Speller.spell(self, title: Str) -> Text fails Unspellable {
 
     if @add_from_table(edit words, edit rest) { continue }
     char = rest.next_char() else break
-    if add_plain(edit words, char) or @add_parts(edit words, char) { continue }
+    if add_plain(edit words, char) { continue }
+
+    (accents, after) = unicode.split_prefix_where(rest, is_accent)
+    rest = after
+    if @add_parts(edit words, char, accents) { continue }
     if @unknown is :refuse { fail Unspellable { char } }
   }
 
@@ -79,12 +83,13 @@ fn Speller.add_from_table(self, edit words: Words, edit rest: Str) -> Bool {
   false
 }
 
-// Spells a character by the parts that Unicode gives it, such as "e" and an accent for "é", or "f"
-// and "i" for "ﬁ". Returns false if one of them can't be spelled.
-fn Speller.add_parts(self, edit words: Words, char: Char) -> Bool {
+// Spells a character and the accents after it by the parts that Unicode gives them, such as "e" and
+// an accent for "é", or "f" and "i" for "ﬁ". Returns false if one of them can't be spelled.
+fn Speller.add_parts(self, edit words: Words, char: Char, accents: Str) -> Bool {
   claim terminates
 
-  parts = unicode.fold_simple(unicode.nfkd("{plain_letter(char) else char}"))
+  letter = plain_letter(char) else char
+  parts = @with_listed_accents(unicode.fold_simple(unicode.nfkd("{letter}{accents}")))
 
   // A fraction is a word of its own, or "1½" would read as "11-2".
   if parts.contains("\u{2044}") { words.end_word() }
@@ -99,6 +104,26 @@ fn Speller.add_parts(self, edit words: Words, char: Char) -> Bool {
   }
 
   is_complete
+}
+
+// Joins each letter to an accent of its own if the table lists the two together, so that an entry
+// for "ü" covers "ǜ".
+fn Speller.with_listed_accents(self, parts: Str) -> Text {
+  var chars = List<Char>(), letter_at = 0
+  for part in parts.chars {
+    if unicode.category(part) is not :nonspacing_mark {
+      letter_at = chars.size
+    } else if chars.get(letter_at) is some(letter)
+        and unicode.compose_chars(letter, part) is some(accented)
+        and @replacements.has("{accented}") {
+      chars[letter_at] = accented
+      continue
+    }
+
+    chars.push(part)
+  }
+
+  Text.from_chars(chars)
 }
 
 // Spells a character that needs no transliteration, and returns false for any other.
@@ -134,12 +159,15 @@ fn plain_letter(char: Char) -> Char? {
   none
 }
 
-// Whether a character is left out without ending its word. Marks other than accents aren't, since
-// in scripts such as Devanagari they're the vowels.
+// Whether a character is left out without ending its word.
 fn is_silent(char: Char) -> Bool {
   is_apostrophe = char is '‘' | '’' | 'ʻ' | 'ʼ'
-  is_accent = char is '\u{300}'..='\u{36f}' or unicode.category(char) is :enclosing_mark
-  is_apostrophe or is_accent or unicode.is_default_ignorable(char)
+  is_apostrophe or is_accent(char) or unicode.is_default_ignorable(char)
+}
+
+// Other marks aren't accents, since in scripts such as Devanagari they're the vowels.
+fn is_accent(char: Char) -> Bool {
+  char is '\u{300}'..='\u{36f}' or unicode.category(char) is :enclosing_mark
 }
 
 // Removes differences of case, and of whether an accent was typed with its letter or after it.

@@ -87,6 +87,10 @@ test "in all of Unicode, no further accent hides the entry for a letter with one
     [_, mark] = unicode.nfd("{char}").char_list() else continue
     if unicode.category(mark) is not :nonspacing_mark { continue }
 
+    // A few, such as İ, are two characters in lower case, and such an entry matches only as
+    // written.
+    if folded("{char}").char_count() > 1 { continue }
+
     // Unicode puts some of these before a letter's own accent, and some after it.
     speller = Speller.new([("{char}", "entry")], :refuse)
     for accent in "\u{301}\u{304}\u{308}\u{31b}\u{323}\u{328}\u{331}\u{336}".chars {
@@ -100,6 +104,7 @@ test "in all of Unicode, a styled letter gets the entries of the letters that it
     char = Char.of(u32(code)) else continue
     plain = unicode.fold_simple(unicode.nfkc("{char}"))
     if not unicode.is_letter(char) or unicode.nfkd("{char}") == unicode.nfd("{char}") { continue }
+    if unicode.is_default_ignorable(char) { continue }
 
     entries = plain.char_list().map(part => ("{part}", "u{Int(part)}"))
     table = entries.map(entry => (entry.0[..], entry.1[..]))
