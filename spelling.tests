@@ -10,6 +10,12 @@ test "accents and styled letters need no table" {
   expect spelled("1½ cups") == "1-1-2-cups"
 }
 
+test "rarer accents are dropped too, such as the ties of library catalogs" {
+  expect spelled("T\u{fe20}S\u{fe21}vetaeva") == "tsvetaeva"
+  expect spelled("o\u{1dc4}ba") == "oba"
+  expect spelled("The v\u{20d7} field") == "the-v-field"
+}
+
 test "a letter in a circle, a box or brackets is a letter, though Unicode calls it a symbol" {
   expect spelled(each("Ⓐdmin", "ⓐⓓⓜⓘⓝ", "⒜⒟⒨⒤⒩", "🄐dmin", "🄰🄳🄼🄸🄽", "🅐🅓🅜🅘🅝", "🅰\u{fe0f}dmin"))
     == "admin"
