@@ -16,6 +16,22 @@ test "rarer accents are dropped too, such as the ties of library catalogs" {
   expect spelled("The v\u{20d7} field") == "the-v-field"
 }
 
+test "in all of Unicode, a mark that any script may use is dropped, unless it's listed here" {
+  speller = Speller.new([], :refuse)
+  for code in 0x80..=0x10ffff {
+    char = Char.of(u32(code)) else continue
+    if unicode.category(char) is not :nonspacing_mark | :enclosing_mark { continue }
+    if unicode.script(char) is not :inherited { continue }
+
+    // The Greek iota under a letter, and the marks of Cyrillic, Arabic, Vedic, Chinese and kana.
+    is_for_some_scripts = code is 0x345 | 0x485..=0x486 | 0x64b..=0x670 | 0x951..=0x954
+      | 0x1cd0..=0x1cff | 0x302a..=0x309a
+    is_historic_or_musical = code is 0x10000..=0x1ffff
+    is_dropped = (speller.spell("x{char}x") catch _ { "" }) == "xx"
+    expect is_dropped == not (is_for_some_scripts or is_historic_or_musical)
+  }
+}
+
 test "a letter in a circle, a box or brackets is a letter, though Unicode calls it a symbol" {
   expect spelled(each("Ⓐdmin", "ⓐⓓⓜⓘⓝ", "⒜⒟⒨⒤⒩", "🄐dmin", "🄰🄳🄼🄸🄽", "🅐🅓🅜🅘🅝", "🅰\u{fe0f}dmin"))
     == "admin"
