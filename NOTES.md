@@ -22,6 +22,7 @@
 - `resolve` matches exactly, so `News` doesn't find `news`.
 - The cut at the limit may fall inside a word, but never leaves a hyphen at the end.
 - Of the styled letters that Unicode counts as symbols, only whole alphabets of A to Z are spelled, even where one is also an emoji, as 🅰 is. Flags separate words. Look-alikes that Unicode doesn't tie to a plain letter, such as the small capital ᴀ, need an entry.
+- The marks of particular scripts, such as Hebrew and Arabic vowels, aren't accents, and need entries. The Greek iota under a letter, as in ᾳ, counts as ι.
 - If a letter has two accents, and each has an entry with that letter, the one that Unicode puts first wins: `ạ` before `â`, for "ậ".
 - A character with no transliteration refuses the title even if it lies beyond the limit. The refusal names it in lower case.
 - Rows can be restored in any order. One bad row refuses them all.

@@ -165,9 +165,12 @@ fn is_silent(char: Char) -> Bool {
   is_apostrophe or is_accent(char) or unicode.is_default_ignorable(char)
 }
 
-// Other marks aren't accents, since in scripts such as Devanagari they're the vowels.
+// The marks in Unicode's five blocks of diacritics, and those that enclose a character. Other marks
+// aren't accents, since in scripts such as Devanagari they're the vowels.
 fn is_accent(char: Char) -> Bool {
-  char is '\u{300}'..='\u{36f}' or unicode.category(char) is :enclosing_mark
+  is_diacritic = char is '\u{300}'..='\u{36f}' | '\u{1ab0}'..='\u{1aff}' | '\u{1dc0}'..='\u{1dff}'
+    | '\u{20d0}'..='\u{20ff}' | '\u{fe20}'..='\u{fe2f}'
+  is_diacritic or unicode.category(char) is :enclosing_mark
 }
 
 // Removes differences of case, and of whether an accent was typed with its letter or after it.
