@@ -80,6 +80,11 @@ test "apostrophes and invisible characters don't" {
   expect spelled("\u{feff}ad\u{200b}mi\u{ad}n 1\u{fe0f}\u{20e3}") == "admin-1"
 }
 
+test "nor do the full-width apostrophe and the Armenian one" {
+  expect spelled("Ｄｏｎ＇ｔ") == "dont"
+  expect spelled("կ՚ա", [("կ", "g"), ("ա", "a")]) == "ga"
+}
+
 test "the table comes first, whatever the case or the way an accent was typed" {
   expect spelled(each("Über", "über", "U\u{308}ber"), [(each("ü", "Ü", "u\u{308}"), "UE")])
     == "ueber"
