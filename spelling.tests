@@ -54,15 +54,23 @@ test "a sign that's made of letters is still a symbol" {
   expect spelled("a{each("©", "®", "™", "℃", "🄪", "🅊", "🆊", "🆗", "🇫🇷", "㊗", "㋐")}b") == "a-b"
 }
 
-test "in all of Unicode, only two signs are a style of one ASCII letter and aren't spelled as it" {
+test "in all of Unicode, all but two styles of an ASCII character are spelled as that character" {
   speller = Speller.new([], :skip)
   var misspelled = ""
   for code in 0x80..=0x10ffff {
     char = Char.of(u32(code)) else continue
     plain = unicode.nfkd("{char}").lower_ascii()
-    if plain.size == 1 and plain[0].is_letter() and speller.spell("x{char}x") != "x{plain}x" {
-      misspelled.push_char(char)
+    if plain.size != 1 { continue }
+
+    expected = if plain[0].is_letter() or plain[0].is_digit() {
+      "x{plain}x"
+    } else if plain == "'" {
+      "xx"
+    } else {
+      "x-x"
     }
+
+    if speller.spell("x{char}x") != expected { misspelled.push_char(char) }
   }
 
   // These belong to no alphabet, and are signs like © and ®.
