@@ -161,7 +161,7 @@ fn plain_letter(char: Char) -> Char? {
 
 // Whether a character is left out without ending its word.
 fn is_silent(char: Char) -> Bool {
-  is_apostrophe = char is '‘' | '’' | 'ʻ' | 'ʼ'
+  is_apostrophe = char is '‘' | '’' | 'ʻ' | 'ʼ' | '＇' | '՚'
   is_apostrophe or is_accent(char) or unicode.is_default_ignorable(char)
 }
 
