@@ -93,6 +93,20 @@ test "nor do the full-width apostrophe and the Armenian one" {
   expect spelled("կ՚ա", [("կ", "g"), ("ա", "a")]) == "ga"
 }
 
+test "two numbers don't run together into a third" {
+  expect spelled("½2") == "1-2-2"
+  expect spelled("10⁶ ways") == "10-6-ways"
+  expect spelled("1¹\u{2044}₁₆ inch") == "1-1-1-16-inch"
+  expect spelled("Part ⑩⑪") == "part-10-11"
+  expect spelled("2024年1月15日", unknown: :skip) == "2024-1-15"
+}
+
+test "one number stays whole, and keeps the letters beside it" {
+  expect spelled("2¹\u{200b}⁰ C₁₂H₂₂ x²y") == "2-10-c12h22-x2y"
+  expect spelled("②⓪②④ ２0𝟐4 1'000 1½oz") == "2024-2024-1000-1-1-2oz"
+  expect spelled("3ø a東4", unknown: :skip) == "3-a4"
+}
+
 test "the table comes first, whatever the case or the way an accent was typed" {
   expect spelled(each("Über", "über", "U\u{308}ber"), [(each("ü", "Ü", "u\u{308}"), "UE")])
     == "ueber"
