@@ -107,6 +107,39 @@ test "one number stays whole, and keeps the letters beside it" {
   expect spelled("3ø a東4", unknown: :skip) == "3-a4"
 }
 
+test "in all of Unicode, a numeral joins another only if they're digits of one style" {
+  speller = Speller.new([], :refuse)
+  var numerals: List<(Char, Text)> = [('7', "7")]
+  for code in 0x80..=0x10ffff {
+    char = Char.of(u32(code)) else continue
+    if unicode.category(char) is not :other_number { continue }
+    words = speller.spell("{char}") catch _ { continue }
+    numerals.push((char, words))
+  }
+
+  styles = ["7", "⁰¹²³⁴⁵⁶⁷⁸⁹", "₀₁₂₃₄₅₆₇₈₉", "⓪①②③④⑤⑥⑦⑧⑨"]
+  for (first, first_words) in numerals {
+    for (second, second_words) in numerals {
+      is_one_number = styles.any(style => style.contains("{first}") and style.contains("{second}"))
+      hyphen = if is_one_number { "" } else { "-" }
+      expect speller.spell("{first}{second}") == "{first_words}{hyphen}{second_words}"
+    }
+  }
+}
+
+test "in all of Unicode, skipping a character doesn't join the numbers around it" {
+  strict = Speller.new([], :refuse)
+  lenient = Speller.new([], :skip)
+  for code in 0x80..=0x10ffff {
+    char = Char.of(u32(code)) else continue
+    if unicode.category(char) is :unassigned | :private_use { continue }
+    _ = strict.spell("{char}") catch _ {
+      expect lenient.spell("7{char}7") != "77"
+      continue
+    }
+  }
+}
+
 test "the table comes first, whatever the case or the way an accent was typed" {
   expect spelled(each("Über", "über", "U\u{308}ber"), [(each("ü", "Ü", "u\u{308}"), "UE")])
     == "ueber"

@@ -50,11 +50,14 @@ fn model_words(pieces: [Piece], entries: [Entry], unknown: Unknown) -> Text? {
   while at < pieces.size {
     (text, count) = spell_start(pieces[at..], entries)
     if text is none and unknown is :refuse { return none }
-    spelled.add(text else "")
+    spelled.add(text else "?")
     at += count
   }
 
-  spelled.words().list().join("-")
+  // What's skipped is left out, except that it keeps two numbers apart.
+  while spelled.contains("??") { spelled = spelled.replace("??", "?") }
+  while spelled.contains("7?7") { spelled = spelled.replace("7?7", "7 7") }
+  spelled.replace("?", "").words().list().join("-")
 }
 
 fn expect_agreement(pieces: [Piece], entries: [Entry], unknown: Unknown) {
@@ -83,9 +86,10 @@ test "so is every title of three pieces, with no table and with the whole one in
     else => Entry.all.reversed()
   }
 
+  unknown = each(Unknown.refuse, Unknown.skip)
   for a in Piece.all {
     for b in Piece.all {
-      for c in Piece.all { expect_agreement([a, b, c], entries, :refuse) }
+      for c in Piece.all { expect_agreement([a, b, c], entries, unknown) }
     }
   }
 }
