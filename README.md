@@ -42,6 +42,7 @@ A slug is words of `a` to `z` and `0` to `9`, joined by single hyphens.
 - Accents, apostrophes and invisible characters are dropped, and styled letters such as ﬁ, 𝐁 and Ｗ become plain ones. So do the alphabets in circles, boxes and brackets, such as Ⓐ and 🅰.
 - Spaces, punctuation and symbols, emoji among them, separate words. That includes signs such as ™, ℃ and ㋐.
 - Any other character, such as ß, ø or 東, needs an entry. Without one the title is refused, unless you pass `unknown: :skip` to leave such characters out.
+- Numbers are kept apart where their style changes or a character is left out, so "10⁶" gives `10-6`, "1½" gives `1-1-2`, and "1月15日" gives `1-15` with `:skip`.
 
 The words are cut at the limit, which gives the *stem*. If that's reserved or someone else's, it gets the lowest free number from 2 up, and is shortened to make room. With a limit of 4, "News" gives `news`, `ne-2` and so on to `n-99`, and is then refused.
 

@@ -9,23 +9,32 @@ pub fn is_well_formed(text: [u8]) -> Bool {
     and every i in 1..text.size { text[i - 1] != '-' or text[i] != '-' }
 }
 
+// Whether a hyphen is due before the next letter or digit.
+type Gap = closed | before_digit | open
+
 // Collects ASCII into words. A hyphen is only written when the next word begins, so there's never
 // one to trim.
-pub type Words { pub readonly text: Text = "", is_between_words: Bool = false }
+pub type Words { pub readonly text: Text = "", gap: Gap = :closed }
   claim @text.size == 0 or is_well_formed(@text)
 
 pub fn Words.new() -> Words { Words {} }
 
-pub fn Words.end_word(edit self) { @is_between_words = true }
+pub fn Words.end_word(edit self) { @gap = :open }
+
+// Keeps the next digit from running on from the last one. A letter still joins the word.
+pub fn Words.end_number(edit self) {
+  if @gap is :closed and @text.bytes.last() is some('0'..='9') { @gap = :before_digit }
+}
 
 // Adds a letter or a digit. An apostrophe is left out, as in "don't", and anything else ends the
 // word.
 pub fn Words.add(edit self, byte: Ascii) {
   lower = byte.lower_ascii()
   if lower is 'a'..='z' | '0'..='9' {
-    if @is_between_words and not @text.is_empty() { @text.push('-') }
+    is_new_word = @gap is :open or (@gap is :before_digit and lower.is_digit())
+    if is_new_word and not @text.is_empty() { @text.push('-') }
     @text.push(lower)
-    @is_between_words = false
+    @gap = :closed
   } else if byte != '\'' {
     @end_word()
   }

@@ -50,18 +50,28 @@ pub fn Speller.spell(self, title: Str) -> Text fails Unspellable {
   claim if succeeds { result.size == 0 or is_well_formed(result) }
 
   text = folded(title)
-  var words = Words.new(), rest: Str = text
+  var words = Words.new(), rest: Str = text, last_numeral = Numeral.plain
   loop {
     decreases rest.size
 
+    var after_char = rest
+    char = after_char.next_char() else break
+    if numeral_of(char) is some(numeral) {
+      if numeral != last_numeral or numeral is :whole { words.end_number() }
+      last_numeral = numeral
+    }
+
     if @add_from_table(edit words, edit rest) { continue }
-    char = rest.next_char() else break
+    rest = after_char
     if add_plain(edit words, char) { continue }
 
-    (accents, after) = unicode.split_prefix_where(rest, is_accent)
-    rest = after
+    (accents, after_accents) = unicode.split_prefix_where(rest, is_accent)
+    rest = after_accents
     if @add_parts(edit words, char, accents) { continue }
     if @unknown is :refuse { fail Unspellable { char } }
+
+    // The character is skipped, but the numbers around it stay apart, as in "1月15日".
+    words.end_number()
   }
 
   words.text
@@ -91,7 +101,7 @@ fn Speller.add_parts(self, edit words: Words, char: Char, accents: Str) -> Bool 
   letter = plain_letter(char) else char
   parts = @with_listed_accents(unicode.fold_simple(unicode.nfkd("{letter}{accents}")))
 
-  // A fraction is a word of its own, or "1½" would read as "11-2".
+  // A fraction starts a word, even after a letter.
   if parts.contains("\u{2044}") { words.end_word() }
 
   var is_complete = true, rest: Str = parts
@@ -143,6 +153,23 @@ fn add_plain(edit words: Words, char: Char) -> Bool {
 
 fn is_separator(char: Char) -> Bool {
   char.is_space() or (unicode.is_punctuation_or_symbol(char) and plain_letter(char) is none)
+}
+
+// Digits make one number only if they have the same style, or "10⁶" would read as "106". A whole
+// numeral, such as ½ or ⑩, is a number by itself.
+type Numeral = plain | raised | lowered | circled | whole
+
+fn numeral_of(char: Char) -> Numeral? {
+  match char {
+    '⁰' | '¹' | '²' | '³' | '⁴'..='⁹' => :raised
+    '₀'..='₉' => :lowered
+    '⓪' | '①'..='⑨' => :circled
+    else => match unicode.category(char) {
+      :decimal_number => :plain
+      :other_number => :whole
+      else => none
+    }
+  }
 }
 
 // The A of each alphabet that Unicode counts as symbols: in brackets, circles, boxes or outline.

@@ -96,7 +96,7 @@ test "nor do the full-width apostrophe and the Armenian one" {
 test "two numbers don't run together into a third" {
   expect spelled("½2") == "1-2-2"
   expect spelled("10⁶ ways") == "10-6-ways"
-  expect spelled("1¹\u{2044}₁₆ inch") == "1-1-1-16-inch"
+  expect spelled("1¹\u{2044}₁₆ inch") == "1-1-16-inch"
   expect spelled("Part ⑩⑪") == "part-10-11"
   expect spelled("2024年1月15日", unknown: :skip) == "2024-1-15"
 }
