@@ -14,6 +14,17 @@ pub proof fn slug_is_safe(registry: Registry<Int>, slug: Text) {
   claim not slug.has('.') and not slug.has('/') and slug[0] != '-'
 }
 
+// The shape that README.md promises. `is_well_formed` is both the code's test and the other claims'
+// term for it, so this says it again without that.
+pub proof fn slug_has_its_shape(registry: Registry<Int>, slug: Text) {
+  require registry.resolve(slug) is not none
+
+  claim every at, byte in slug.bytes {
+    byte is 'a'..='z' | '0'..='9'
+      or (byte == '-' and 0 < at < slug.size - 1 and slug[at - 1] != '-')
+  }
+}
+
 // Whatever is asked for later, a slug leads to its first owner and to that owner's current slug.
 pub fn resolve_later(edit registry: Registry<Int>, slug: Text, requests: [Request]) {
   claim if (old registry).resolve(slug) is some(before) {

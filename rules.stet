@@ -86,6 +86,8 @@ pub fn Rules.stem(self, title: Str) -> Text fails Refusal {
     } else {
       succeeds and result == cut_to(words, @max_length)
     }
+  } else {
+    fails :no_transliteration(_)
   }
 
   words = @speller.spell(title) catch Unspellable(e) { fail :no_transliteration(e.char) }

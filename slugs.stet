@@ -103,7 +103,8 @@ pub fn Registry.assign(edit self, owner: Owner, title: Str) -> Text fails Refusa
   }
 
   // A title that can be spelled gets the owner's earlier slug, or else its stem if that's free, or
-  // else the lowest number that is. It's refused only if no number that fits is free.
+  // else the lowest number that is. It's refused only if no number that fits is free. Any other
+  // title is refused, and not for lack of a number.
   claim if @rules.stem(title) returns stem {
     if (old self).earlier_slug(owner, stem) is some(earlier) {
       succeeds and result == earlier
@@ -114,6 +115,8 @@ pub fn Registry.assign(edit self, owner: Owner, title: Str) -> Text fails Refusa
     } else {
       fails :no_free_slug and (old self).has_no_number_for(stem)
     }
+  } else {
+    fails :empty_title | :no_transliteration(_)
   }
 
   stem = @rules.stem(title)
