@@ -1,7 +1,9 @@
 # Notes
 ## Open questions
 - **May the rules change during a registry's life?** SPEC.md doesn't say. Here they may, when it's restored. If an issued slug would then be reserved or too long, the restore is refused, since rules 1 and 3 couldn't both hold. Rule 4 holds across a change of reserved words, but a title that a new table or limit spells differently counts as a new title.
-- **May a new version of the package spell a title differently?** Here it may, to mend a mistake, and that counts as a new table. Letters such as Ⓐ used to be dropped, so an owner that got `dmin` for "Ⓐdmin" keeps that slug, but asking for the title again now gives it the stem `admin`.
+- **May a new version of the package spell a title differently?** Here it may, to mend a mistake, and that counts as a new table. So an owner that got `106` for "10⁶" from an earlier version keeps that slug, but asking for the title again gives it the stem `10-6`. Reserved words are respelled too, and a restore is refused if one's new spelling has been issued. To keep rule 4 across versions, tables and limits, each row would have to store its titles.
+- **Should `restore` notice rows that were lost or changed?** Here it only checks that they agree with each other. If a redirect's row is lost, its slug can go to someone else. If an `in_place_of` is lost, its owner gets a new number on returning to that title. A checksum would catch both, but then rows couldn't be saved one at a time.
+- **Should ´ and a backtick count as apostrophes, and should an apostrophe part two numbers?** Here neither does. "Don´t" gives `don-t`, and "5'11" gives `511`, as "1'000" gives `1000`.
 - **Should an entry of several characters match other forms of them?** Here it matches only as written, apart from case, so `("c++", "cpp")` misses "Ｃ＋＋" and `("ου", "ou")` misses "ού". The same goes for the few letters that Unicode keeps as two characters, such as İ in lower case, and for an entry whose letter has two accents. Each form needs its own entry. Matching more would also make `("ου", "ou")` take "οϋ", which is two sounds.
 - **Can an owner be deleted?** SPEC.md has no deletion, so there's none. The application knows which of its owners are gone.
 
@@ -21,9 +23,11 @@
 - Reserved words are whole slugs. Reserving `admin` leaves `admin-2` and `admin-guide` free.
 - `resolve` matches exactly, so `News` doesn't find `news`.
 - The cut at the limit may fall inside a word, but never leaves a hyphen at the end.
-- Of the styled letters that Unicode counts as symbols, only whole alphabets of A to Z are spelled, even where one is also an emoji, as 🅰 is. Flags separate words. Look-alikes that Unicode doesn't tie to a plain letter, such as the small capital ᴀ, need an entry.
+- Of the styled letters that Unicode counts as symbols, only whole alphabets of A to Z are spelled, even where one is also an emoji, as 🅰 is. The emoji ℹ is a letter to Unicode, and is spelled `i`. Flags separate words. Look-alikes that Unicode doesn't tie to a plain letter, such as the small capital ᴀ, need an entry.
 - The marks of particular scripts, such as Hebrew and Arabic vowels, aren't accents, and need entries. The Greek iota under a letter, as in ᾳ, counts as ι.
 - If a letter has two accents, and each has an entry with that letter, the one that Unicode puts first wins: `ạ` before `â`, for "ậ".
+- A fraction starts a word, and letters after it join that word, so "1½oz" gives `1-1-2oz`. Numerals of different styles are kept apart even if the table spells them.
+- ASCII's control characters separate words. Other control characters that aren't spaces, and characters for private use, have no transliteration.
 - A character with no transliteration refuses the title even if it lies beyond the limit. The refusal names it in lower case.
 - Rows can be restored in any order. One bad row refuses them all.
 - A row with an `in_place_of` is refused as `:wrong_stem` unless its slug is that stem with a number from 2 up, shortened as some limit would shorten it. The stem may be longer than today's limit.

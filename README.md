@@ -26,7 +26,7 @@ demo/main.stet is a longer example, which handles refusals.
 
 | Call | What it does |
 |-|-|
-| `Rules.new(max_length, reserved, transliterations, unknown)` | Only the limit is required. Fails with a `TableError` if the table contradicts itself, or has an entry that's empty or doesn't give ASCII. |
+| `Rules.new(max_length, reserved, transliterations, unknown)` | Only the limit is required, and it has to be at least 1. Fails with a `TableError` if the table contradicts itself, or has an entry that's empty or doesn't give ASCII. |
 | `rules.stem(title)` | Spells a title and cuts it to the limit, without asking whether it's free. |
 | `assign(owner, title)` | Registers or renames an owner, and returns its slug. Fails with a `Refusal`: `:empty_title`, `:no_transliteration(char)` or `:no_free_slug`. |
 | `resolve(slug)` | Returns the slug's `owner`, that owner's `current` slug and `is_redirect`, or none. |
@@ -34,7 +34,7 @@ demo/main.stet is a longer example, which handles refusals.
 | `snapshot()` | Returns a plain `Row` for each slug, to save as JSON, as bytes or in a table. |
 | `Registry<Owner>.restore(rules, rows)` | Rebuilds a registry, or fails with a `RestoreError` that names the slug at fault. |
 
-A registry is a value in memory, and saving it is up to you. Save a new slug before you publish it, and keep every row: `restore` can't tell that a redirect's row has been lost.
+A registry is a value in memory, and saving it is up to you. Save a new slug before you publish it, and keep every row, with its `in_place_of`. `restore` can't tell that a redirect's row has been lost, and that slug could then go to someone else.
 
 ## How a title is spelled
 A slug is words of `a` to `z` and `0` to `9`, joined by single hyphens.
@@ -54,6 +54,7 @@ These hold for any run of requests. They're checked for owners that are Ints. Wh
 - An owner that returns to an earlier title gets the same slug back. Otherwise, a stem that's free is granted as it is.
 - A stem that's taken or reserved gets the lowest number from 2 up that makes it free, after as much of the stem as fits. It's refused only when no number that fits is free.
 - A title's slug is always its stem or a numbered form of it, whatever rows the registry was restored from.
+- A title that can't be spelled, or has no words, is refused, and never with `:no_free_slug`.
 - A refused request changes nothing, and no request changes another owner's slug.
 - A snapshot can always be restored under the same rules. Every slug then leads where it did, and the next request gets the same slug or refusal as it would have.
 - A snapshot can be restored under other rules exactly when they allow every slug in it. Every slug then leads where it did. An owner still gets its slug back for a title whose stem is the same, and a change of reserved words changes no stem.
@@ -62,10 +63,10 @@ These hold for any run of requests. They're checked for owners that are Ints. Wh
 
 The proofs start from a title's words, and end at the rows. They say that the stem is those words cut at the limit, but not which words they are. Nor do they say that accepted rows are the ones that you saved: a row that's lost, or changed to another that could be true, isn't noticed.
 
-One thing is checked at run time: `assign` panics if a stem's number would reach 10^18.
+Two things are checked at run time. Passing a limit below 1 panics, so test one that comes from a setting. `assign` panics if a stem's number would reach 10^18.
 
 ## What's only tested
-- Which words a title is spelled as, which titles can't be spelled, and which tables are refused. tests/spelling_model.tests compares spelling with a plain model, and spelling.tests tries every letter in Unicode.
+- Which words a title is spelled as, which titles can't be spelled, and which tables are refused. tests/spelling_model.tests compares spelling with a plain model, and spelling.tests tries Unicode's letters, accents and numerals.
 - That a whole run of requests gets the right answers across restores, while the reserved words, the limit and the table change. tests/model.tests compares this with a plain model.
 - Owners that are variants, lists or optionals.
 - Writing rows as JSON or bytes, the order of a snapshot's rows, and which defect a bad row is refused for.
