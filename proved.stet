@@ -45,6 +45,7 @@ pub fn return_to_title(edit registry: Registry<Int>, first: Request, between: [R
 
   slug = registry.assign(first.owner, first.title) catch _ { return true }
   for request in between {
+    // No request makes the registry forget which slug the first title had.
     invariant registry.earlier_slug(first.owner, registry.rules.stem(first.title)) == slug
 
     _ = registry.assign(request.owner, request.title) catch _ { continue }
