@@ -1,23 +1,29 @@
 # Notes
 ## Open questions
-- **May the rules change during a registry's life?** SPEC.md doesn't say. Here they may, when it's restored. If an issued slug would then be reserved or too long, the restore is refused, since rules 1 and 3 couldn't both hold. Rule 4 holds across a change of reserved words, but a title that a new table or limit spells differently counts as a new title.
-- **May a new version of the package spell a title differently?** Here it may, to mend a mistake, and that counts as a new table. So an owner that got `106` for "10⁶" from an earlier version keeps that slug, but asking for the title again gives it the stem `10-6`. Reserved words are respelled too, and a restore is refused if one's new spelling has been issued. To keep rule 4 across versions, tables and limits, each row would have to store its titles.
-- **Should `restore` notice rows that were lost or changed?** Here it only checks that they agree with each other. If a redirect's row is lost, its slug can go to someone else. If an `in_place_of` is lost, its owner gets a new number on returning to that title. A checksum would catch both, but then rows couldn't be saved one at a time.
-- **Should ´ and a backtick count as apostrophes, and should an apostrophe part two numbers?** Here neither does. "Don´t" gives `don-t`, and "5'11" gives `511`, as "1'000" gives `1000`.
-- **Should an entry of several characters match other forms of them?** Here it matches only as written, apart from case, so `("c++", "cpp")` misses "Ｃ＋＋" and `("ου", "ou")` misses "ού". The same goes for the few letters that Unicode keeps as two characters, such as İ in lower case, and for an entry whose letter has two accents. Each form needs its own entry. Matching more would also make `("ου", "ou")` take "οϋ", which is two sounds.
-- **Can an owner be deleted?** SPEC.md has no deletion, so there's none. The application knows which of its owners are gone.
+- **Should a change be refused if it would alter the slug that an owner returns to?** The ticket's list of refusals leaves out two such changes, which only damage or another history can produce. One gives an owner's slug a different `in_place_of`. The other issues a slug in place of one that the owner already has, such as `news-2-2` for the owner of `news-2`. Here both are refused, to keep rule 4.
 
 ## What must always hold
 1. Every slug ever issued leads, in one step, to its original owner and that owner's current slug.
 2. No slug ever passes to someone else.
 3. An issued slug is never empty, reserved or too long, and is safe to put in an address.
 4. An owner who returns to an earlier title gets its earlier slug back.
-5. A refused request changes nothing.
-6. A registry that's exported and restored under the same rules answers as it did before.
+5. A proposal changes nothing, and neither does a refused request, change or list of changes.
+6. A registry that's exported and restored under the same rules answers as it did before, though its revision is 0.
 7. A stem that's taken or reserved gets the lowest free number, and is refused only when none fits.
-8. A title's slug is its stem or a numbered form of it, whatever rows were restored.
+8. A title's slug is its stem or a numbered form of it, whatever rows were restored or changes applied.
+9. The revision starts at 0, and goes up by one whenever an owner's current slug is set or changed.
+10. A proposal gives the slug or refusal that a request would get, and applying its change does exactly what the request would have done.
+11. Under the same rules, a registry rebuilt from nothing or from any checkpoint, plus the changes since, answers exactly as the one that made them, down to the next free number and the slugs that owners return to.
+12. No change, however stale or damaged, takes a slug from its owner, adds one that the rules forbid, or leaves rows that a restore refuses.
+13. A checkpoint that has lost a row is refused.
+14. Proposing, applying and catching up take time in proportion to the changes, even when refused. Renaming between old titles doesn't make the registry grow.
 
 ## Other rules
+- An owner can't be deleted. The application knows which of its owners are gone.
+- The rules may change when a registry is restored, unless an issued slug would then be reserved or too long. Rule 4 holds across a change of reserved words, but a title that a new table or limit spells differently counts as a new title.
+- A new version of the package may spell a title differently, to mend a mistake, and that counts as a new table. So an owner that got `106` for "10⁶" from an earlier version keeps that slug, but asking for the title again gives it the stem `10-6`. Reserved words are respelled too, and a restore is refused if one's new spelling has been issued.
+- ´ and a backtick aren't apostrophes, and an apostrophe doesn't part two numbers. "Don´t" gives `don-t`, and "5'11" gives `511`, as "1'000" gives `1000`.
+- An entry of several characters matches only as written, apart from case, so `("c++", "cpp")` misses "Ｃ＋＋" and `("ου", "ou")` misses "ού". The same goes for the few letters that Unicode keeps as two characters, such as İ in lower case, and for an entry whose letter has two accents. Each form needs its own entry.
 - Titles with the same stem count as the same title, so a change of case or punctuation, or one beyond the length limit, keeps the slug.
 - A title that spells out one of its owner's slugs, as "News 2" does `news-2`, gets that slug, unless the owner already has a numbered one for that title.
 - Reserved words are whole slugs. Reserving `admin` leaves `admin-2` and `admin-guide` free.
@@ -33,3 +39,8 @@
 - A row with an `in_place_of` is refused as `:wrong_stem` unless its slug is that stem with a number from 2 up, shortened as some limit would shorten it. The stem may be longer than today's limit.
 - An owner has at most one row for each stem, which is a row's `in_place_of` or else its slug. A second is refused as `:repeated_stem`.
 - `restore` doesn't ask why a slug was numbered, or why lower numbers were passed over, since those may have been reserved at the time.
+- `restore` only checks that rows agree with each other. If a redirect's row is lost, its slug can go to someone else. If an `in_place_of` is lost, its owner gets a new number on returning to that title.
+- A checkpoint notices a lost row by counting, so it also refuses an extra one. The count is checked before the rows are. A row that's changed to another that could be true isn't noticed.
+- A change isn't asked why its slug was numbered, any more than a row is. One that names its owner's current slug is applied, and only raises the revision.
+- A list of changes with several faults gets the same refusal in any order. Two changes with one number come first, then histories that have parted, and then a gap or a bad change. Of each kind, the lowest number is named.
+- A change numbered 0 or below counts as one at or below the revision.
