@@ -20,6 +20,9 @@ pub type Unknown = spelling.Unknown
 pub type TableError = spelling.TableError
 pub type Refusal = rules.Refusal
 
+// How many times an owner's current slug has been set or changed.
+pub type Revision = Int where it >= 0
+
 // Where a slug leads. `is_redirect` says that the slug isn't the owner's current one.
 pub data Target<Owner: Key + Copy + Owned> { owner: Owner, current: Text, is_redirect: Bool }
 
@@ -29,6 +32,7 @@ data Grant<Owner: Key + Copy + Owned> { owner: Owner, in_place_of: Text? }
 // An old slug points at its owner and not at a newer slug, so redirects never form a chain.
 pub type Registry<Owner: Key + Copy + Owned> {
   pub readonly rules: Rules,
+  pub readonly revision: Revision = 0,
   issued: Map<Text, Grant<Owner>>,
   current: Map<Owner, Text>,
   // Finds a numbered slug by its owner and the stem that it's in place of.
@@ -61,7 +65,7 @@ pub type Registry<Owner: Key + Copy + Owned> {
   }
 
 pub fn Registry.new(take rules: Rules) -> Registry<Owner> {
-  claim identical(result.rules, old rules)
+  claim identical(result.rules, old rules) and result.revision == 0
   claim every slug: Text { result.owner_of(slug) is none }
 
   Registry { rules, issued: Map(), current: Map(), numbered: Map(), numbering: Numbering.new() }
@@ -88,6 +92,9 @@ pub fn Registry.assign(edit self, owner: Owner, title: Str) -> Text fails Refusa
   claim every other: Owner {
     other == owner or @slug_of(other) == (old self).slug_of(other)
   }
+
+  claim @revision
+    == old @revision + if @slug_of(owner) == (old self).slug_of(owner) { 0 } else { 1 }
 
   // No title gets a slug that's unrelated to it, whatever rows the registry was restored from.
   claim if succeeds {
@@ -121,11 +128,13 @@ pub fn Registry.assign(edit self, owner: Owner, title: Str) -> Text fails Refusa
 
   stem = @rules.stem(title)
   if @earlier_slug(owner, stem) is some(earlier) {
+    if @slug_of(owner) != earlier { @revision = @next_revision() }
     @current[owner] = earlier
     return earlier
   }
 
   slug = @free_slug(stem)
+  @revision = @next_revision()
   @issued[slug] = Grant { owner, in_place_of: if slug == stem { none } else { stem } }
   @current[owner] = slug
   if slug != stem { @numbered[(owner, stem)] = slug }
@@ -153,6 +162,10 @@ pub fn Registry.owner_of(self, slug: Str) -> Owner? { @issued.get(slug)?.owner }
 
 // Returns an owner's current slug, or none if it has never had one.
 pub fn Registry.slug_of(self, owner: Owner) -> Text? { @current.get(owner) }
+
+fn Registry.next_revision(self) -> Revision {
+  @revision.checked_add(1) else panic("more changes have been made than a revision can count")
+}
 
 // Returns the slug that an owner already has for a stem.
 internal fn Registry.earlier_slug(self, owner: Owner, stem: Text) -> Text? {

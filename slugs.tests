@@ -32,6 +32,19 @@ test "a refused title changes nothing" {
   expect pages.assign(owner, "A") fails :no_free_slug
   expect pages.assign(owner, "Menu") fails :no_free_slug
   expect pages.issued == before.issued and pages.current == before.current
+  expect pages.revision == before.revision
+}
+
+test "the revision goes up whenever an owner's current slug is set or changed" {
+  var pages = Registry<Int>.new(Rules.new(60))
+  expect pages.revision == 0
+  requests = [(1, "One", 1), (1, "ONE!", 1), (2, "One", 2), (1, "Two", 3), (1, "One", 4)]
+  for (owner, title, revision) in requests {
+    _ = pages.assign(owner, title)
+    expect pages.revision == revision
+  }
+
+  expect Registry<Int>.restore(pages.rules, pages.snapshot()).revision == 0
 }
 
 test "a slug that's taken, a redirect or reserved gets the lowest free number" {

@@ -46,13 +46,13 @@ pub fn Registry.snapshot(self) -> List<Row<Owner>> {
 
 // Rebuilds a registry from a snapshot's rows, in any order. The rules may differ from those that
 // issued the slugs, as long as they allow every one. A bad row is never skipped, since its slug
-// could then pass to someone else.
+// could then pass to someone else. Rows don't record a revision, so it starts again at 0.
 pub fn Registry.restore(take rules: Rules, rows: [Row<Owner>]) -> Registry<Owner>
     fails RestoreError {
   claim if are_consistent(rows, old rules) { succeeds }
   claim if succeeds { are_consistent(rows, old rules) }
   claim if succeeds {
-    result.is_described_by(rows) and identical(result.rules, old rules)
+    result.is_described_by(rows) and identical(result.rules, old rules) and result.revision == 0
   }
 
   var issued = Map<Text, Grant<Owner>>(), current = Map<Owner, Text>()
