@@ -5,7 +5,7 @@ pub module
 
 must only panic explicitly
 
-part snapshot
+part changes, snapshot
 
 import bytes { Bytes }
 import json { Json }
@@ -126,19 +126,8 @@ pub fn Registry.assign(edit self, owner: Owner, title: Str) -> Text fails Refusa
     fails :empty_title | :no_transliteration(_)
   }
 
-  stem = @rules.stem(title)
-  if @earlier_slug(owner, stem) is some(earlier) {
-    if @slug_of(owner) != earlier { @revision = @next_revision() }
-    @current[owner] = earlier
-    return earlier
-  }
-
-  slug = @free_slug(stem)
-  @revision = @next_revision()
-  @issued[slug] = Grant { owner, in_place_of: if slug == stem { none } else { stem } }
-  @current[owner] = slug
-  if slug != stem { @numbered[(owner, stem)] = slug }
-  @numbering.record(slug, other => is_free(other, @rules, @issued))
+  Proposal { slug, change } = @propose(owner, title)
+  if change is some(needed) { @commit(needed) }
   slug
 }
 
