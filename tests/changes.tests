@@ -1,8 +1,24 @@
 import bytes
 import json
-import slugs { Change, Proposal, Registry, Rules }
+import slugs { Change, ChangeError, Fault, Proposal, Registry, Rules }
 
 fn new_site() -> Registry<Int> { Registry<Int>.new(Rules.new(20, reserved: ["admin"])) }
+
+fn change_for(pages: Registry<Int>, owner: Int, title: Str) -> Change<Int> {
+  pages.propose(owner, title).change else panic("the slug is already current")
+}
+
+// Returns a site that has proposed and applied five requests, and their changes.
+fn history() -> (Registry<Int>, List<Change<Int>>) {
+  var pages = new_site(), changes = List<Change<Int>>()
+  for (owner, title) in [(1, "News"), (2, "News"), (2, "Sport"), (3, "Admin"), (2, "News")] {
+    change = change_for(pages, owner, title)
+    pages.apply(change)
+    changes.push(change)
+  }
+
+  (pages, changes)
+}
 
 test "a proposal holds its slug for nobody" {
   pages = new_site()
@@ -38,8 +54,105 @@ test "a change can be saved as JSON or as bytes" {
     ("Admin", `{"number":1,"owner":7,"slug":"admin-2","in_place_of":"admin"}`),
   )
 
-  change = new_site().propose(7, title).change else panic("the owner is new")
+  change = change_for(new_site(), 7, title)
   expect json.encode(change) == saved
   expect json.decode<Change<Int>>(saved) == change
   expect bytes.try_decode<Change<Int>>(bytes.encode(change)) == change
+}
+
+test "a proposal takes effect when its change is applied" {
+  var pages = new_site()
+  pages.apply(change_for(pages, 1, "Café Hours"))
+  expect pages.revision == 1 and pages.owner_of("cafe-hours") == 1
+  expect pages.propose(1, "CAFE hours!") == Proposal { slug: "cafe-hours", change: none }
+  expect pages.propose(1, "!!!") fails :empty_title
+  expect pages.assign(1, "CAFE hours!") == "cafe-hours"
+  expect pages.assign(1, "!!!") fails :empty_title
+  expect pages.revision == 1
+}
+
+test "changes are numbered in turn" {
+  (_, changes) = history()
+  expect changes.map(change => "{change.number} {change.slug}")
+    == ["1 news", "2 news-2", "3 sport", "4 admin-2", "5 news-2"]
+}
+
+test "the loser of a race applies the winner's change, and proposes again" {
+  var first = new_site(), second = new_site()
+  won = change_for(first, 1, "News")
+  lost = change_for(second, 2, "News")
+  expect (won.number, won.slug) == (1, "news") and (lost.number, lost.slug) == (1, "news")
+  first.apply(won)
+  second.apply(won)
+  expect second.apply(lost) fails ChangeError { number: 1, fault: :not_next(2) }
+  expect change_for(second, 2, "News")
+    == Change { number: 2, owner: 2, slug: "news-2", in_place_of: "news" }
+}
+
+test "an ordinary request makes a proposed change stale" {
+  var pages = history().0
+  change = change_for(pages, 4, "Weather")
+  expect change == Change { number: 6, owner: 4, slug: "weather" }
+  expect pages.assign(5, "Travel") == "travel" and pages.revision == 6
+  expect pages.apply(change) fails ChangeError { number: 6, fault: :not_next(7) }
+  expect pages.resolve("weather") is none
+}
+
+test "only the next number is applied" {
+  var pages = history().0
+  number = each(Int.min_value(), -1, 0, 5, 7, Int.max_value())
+  expect pages.apply(Change { number, owner: 4, slug: "weather" }) fails ChangeError {
+    number,
+    fault: :not_next(6),
+  }
+}
+
+fn expect_refused(owner: Int, slug: Str, in_place_of: Text?, fault: Fault) {
+  var pages = history().0
+  rows = pages.snapshot()
+  _ = pages.apply(Change { number: 6, owner, slug, in_place_of }) catch e {
+    expect e == ChangeError { number: 6, fault }
+    expect pages.revision == 5 and pages.snapshot() == rows
+    return
+  }
+
+  panic("the change was applied")
+}
+
+test "a change can't take a slug, even a redirect" {
+  expect_refused(3, each("news", "sport"), none, :someone_elses)
+}
+
+test "a change can't add a slug that the rules forbid" {
+  expect_refused(4, each("", "Up", "a--b", "a/b", "é"), none, :bad_slug(:malformed))
+  expect_refused(4, "a".repeat(21), none, :bad_slug(:too_long))
+  expect_refused(4, "admin", none, :bad_slug(:reserved))
+}
+
+test "a change can't leave rows that a restore refuses" {
+  expect_refused(4, "news-3", each("", "sport", "news-3", "News"), :bad_slug(:wrong_stem))
+  expect_refused(each(1, 2), "news-3", "news", :bad_slug(:repeated_stem))
+}
+
+test "a change can't alter the slug that an owner returns to" {
+  expect_refused(2, "news-2", none, :other_stem)
+  expect_refused(2, "sport", "news", :other_stem)
+  expect_refused(2, "news-2-2", "news-2", :bad_slug(:repeated_stem))
+
+  var pages = Registry<Int>.restore(Rules.new(20), history().0.snapshot())
+  expect pages.apply(Change { number: 1, owner: 3, slug: "admin" }) fails ChangeError {
+    number: 1,
+    fault: :bad_slug(:repeated_stem),
+  }
+}
+
+test "a refusal says which change, and why" {
+  (fault, text) = each(
+    (Fault.not_next(7), "change 6 isn't the next one, which is 7"),
+    (Fault.someone_elses, "change 6 has a slug that is someone else's"),
+    (Fault.other_stem, "change 6 has a slug that its owner was given for another stem"),
+    (Fault.bad_slug(:reserved), "change 6 has a slug that is reserved"),
+  )
+
+  expect "{ChangeError { number: 6, fault }}" == text
 }
