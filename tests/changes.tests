@@ -1,24 +1,7 @@
 import bytes
 import json
 import slugs { Change, ChangeError, Fault, Proposal, Registry, Rules }
-
-fn new_site() -> Registry<Int> { Registry<Int>.new(Rules.new(20, reserved: ["admin"])) }
-
-fn change_for(pages: Registry<Int>, owner: Int, title: Str) -> Change<Int> {
-  pages.propose(owner, title).change else panic("the slug is already current")
-}
-
-// Returns a site that has proposed and applied five requests, and their changes.
-fn history() -> (Registry<Int>, List<Change<Int>>) {
-  var pages = new_site(), changes = List<Change<Int>>()
-  for (owner, title) in [(1, "News"), (2, "News"), (2, "Sport"), (3, "Admin"), (2, "News")] {
-    change = change_for(pages, owner, title)
-    pages.apply(change)
-    changes.push(change)
-  }
-
-  (pages, changes)
-}
+import ./site { change_for, history, new_site }
 
 test "a proposal holds its slug for nobody" {
   pages = new_site()
@@ -85,6 +68,7 @@ test "the loser of a race applies the winner's change, and proposes again" {
   first.apply(won)
   second.apply(won)
   expect second.apply(lost) fails ChangeError { number: 1, fault: :not_next(2) }
+  expect second.catch_up([lost]) fails ChangeError { number: 1, fault: :parted }
   expect change_for(second, 2, "News")
     == Change { number: 2, owner: 2, slug: "news-2", in_place_of: "news" }
 }
@@ -149,6 +133,9 @@ test "a change can't alter the slug that an owner returns to" {
 test "a refusal says which change, and why" {
   (fault, text) = each(
     (Fault.not_next(7), "change 6 isn't the next one, which is 7"),
+    (Fault.missing, "change 6 is missing"),
+    (Fault.conflicting, "change 6 differs from another with the same number"),
+    (Fault.parted, "change 6 is from a history that has parted from this one"),
     (Fault.someone_elses, "change 6 has a slug that is someone else's"),
     (Fault.other_stem, "change 6 has a slug that its owner was given for another stem"),
     (Fault.bad_slug(:reserved), "change 6 has a slug that is reserved"),

@@ -1,0 +1,20 @@
+// The site and the history that the tests of changes and checkpoints share.
+import slugs { Change, Registry, Rules }
+
+pub fn new_site() -> Registry<Int> { Registry<Int>.new(Rules.new(20, reserved: ["admin"])) }
+
+pub fn change_for(pages: Registry<Int>, owner: Int, title: Str) -> Change<Int> {
+  pages.propose(owner, title).change else panic("the slug is already current")
+}
+
+// Returns a site that has proposed and applied five requests, and their changes.
+pub fn history() -> (Registry<Int>, List<Change<Int>>) {
+  var pages = new_site(), changes = List<Change<Int>>()
+  for (owner, title) in [(1, "News"), (2, "News"), (2, "Sport"), (3, "Admin"), (2, "News")] {
+    change = change_for(pages, owner, title)
+    pages.apply(change)
+    changes.push(change)
+  }
+
+  (pages, changes)
+}
