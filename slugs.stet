@@ -5,7 +5,7 @@ pub module
 
 must only panic explicitly
 
-part catch_up, changes, snapshot
+part catch_up, changes, checkpoint, snapshot
 
 import bytes { Bytes }
 import json { Json }

@@ -1,17 +1,11 @@
 import json
 import slugs { Change, ChangeError, Fault, Proposal, Registry, Rules, Target }
-import ./site { change_for, history, new_site }
+import ./site { change_for, history, new_site, site_at }
 
 // Returns the history's changes that have these numbers.
 fn picked(numbers: [Int]) -> List<Change<Int>> {
   (_, changes) = history()
   numbers.map(number => changes[number - 1])
-}
-
-fn site_at(revision: Int) -> Registry<Int> {
-  var pages = new_site()
-  for change in history().1[..revision] { pages.apply(change) }
-  pages
 }
 
 fn expect_refused(edit pages: Registry<Int>, changes: [Change<Int>], number: Int, fault: Fault) {

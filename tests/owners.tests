@@ -1,7 +1,7 @@
 // Runs one history with each kind of key as the owner.
 import bytes { Bytes }
 import json { Json }
-import slugs { Registry, Row, Rules, Target }
+import slugs { Change, ChangeError, Checkpoint, Registry, Row, Rules, Target }
 
 data Page { site: Text, id: Int }
 
@@ -35,6 +35,21 @@ fn expect_kept_apart<Owner: Key + Copy + Owned + Json + Bytes<bytes.Anywhere>>(
   expect pages.assign(first, "Weather") == "weather-2"
   expect pages.assign(second, "News") == "news-2"
   expect pages.assign(first, "News") == "news"
+
+  checkpoint = pages.checkpoint()
+  expect json.decode<Checkpoint<Owner>>(json.encode(checkpoint)) == checkpoint
+  expect bytes.try_decode<Checkpoint<Owner>>(bytes.encode(checkpoint)) == checkpoint
+
+  change = pages.propose(first, "Sport").change else panic("the title is new")
+  expect json.decode<Change<Owner>>(json.encode(change)) == change
+  expect bytes.try_decode<Change<Owner>>(bytes.encode(change)) == change
+
+  pages = Registry<Owner>.restore_checkpoint(pages.rules, checkpoint)
+  expect pages.catch_up([Change { ..change, number: 1 }]) fails ChangeError { fault: :parted, .. }
+  pages.catch_up([change, change])
+  theft = Change { ..change, number: change.number + 1, owner: second }
+  expect pages.apply(theft) fails ChangeError { fault: :someone_elses, .. }
+  expect pages.slug_of(first) == "sport"
 }
 
 test "an owner can be a record" {

@@ -18,3 +18,10 @@ pub fn history() -> (Registry<Int>, List<Change<Int>>) {
 
   (pages, changes)
 }
+
+// Returns a site that has applied the start of the history.
+pub fn site_at(revision: Int) -> Registry<Int> {
+  var pages = new_site()
+  for change in history().1[..revision] { pages.apply(change) }
+  pages
+}
