@@ -1,5 +1,5 @@
 // Compares the registry with a slow, plain model, which calls none of the package's code.
-import slugs { Registry, RestoreError, Rules }
+import slugs { ChangeError, Checkpoint, Defect, Registry, RestoreError, Rules }
 
 type Owner = Int where 0 <= it <= 3
 type Limit = Int where 1 <= it <= 9
@@ -54,7 +54,33 @@ type Step = assign(Owner, Title) | crowd(Title) | restart(Change, Bool)
 data Grant { owner: Int, stem: Text, slug: Text }
 
 // The model is a log of every request that was granted.
-type Model { settings: Settings, log: List<Grant> = [] }
+type Model { settings: Settings, log: List<Grant> = [], revision: Int = 0 }
+
+// A second registry, which gets the same requests as proposals, and restarts from what it saved.
+type Site { registry: Registry<Int>, checkpoint: Checkpoint<Int>, saved: List<slugs.Change<Int>> }
+
+fn Site.new(rules: Rules) -> Site {
+  registry = Registry<Int>.new(rules)
+  Site { registry, checkpoint: registry.checkpoint(), saved: [] }
+}
+
+fn Site.publish(edit self, owner: Int, title: Str) -> Text {
+  proposal = @registry.propose(owner, title)
+  if proposal.change is some(change) {
+    @saved.push(change)
+    @registry.apply(change)
+  }
+
+  proposal.slug
+}
+
+fn Site.restart(edit self, rules: Rules, is_reversed: Bool) {
+  var rebuilt = Registry<Int>.restore_checkpoint(rules, @checkpoint)
+  rebuilt.catch_up(if is_reversed { @saved.reversed() } else { copy @saved })
+  expect rebuilt.checkpoint() == @registry.checkpoint()
+  @registry = rebuilt
+  if is_reversed { @checkpoint = @registry.checkpoint() }
+}
 
 fn Settings.rules(self) -> Rules {
   reserved = @reserved.map(word => word.text)
@@ -84,6 +110,8 @@ fn cut(text: Str, size: Int) -> Text { text.first_bytes(size).trim_suffix("-") }
 
 fn Model.owner_of(self, slug: Str) -> Int? { @log.first_where(grant => grant.slug == slug)?.owner }
 
+fn Model.slug_of(self, owner: Int) -> Text? { @log.last_where(grant => grant.owner == owner)?.slug }
+
 fn Model.choose(self, owner: Int, stem: Str) -> Text? {
   if stem.is_empty() { return none }
   for grant in @log {
@@ -101,23 +129,35 @@ fn Model.choose(self, owner: Int, stem: Str) -> Text? {
   slug
 }
 
-fn assign_in_both(edit registry: Registry<Int>, edit model: Model, owner: Int, title: Str) {
+fn assign_in_all(
+  edit registry: Registry<Int>,
+  edit site: Site,
+  edit model: Model,
+  owner: Int,
+  title: Str,
+) {
   stem = model.settings.stem(title)
   if title.contains("æ") and model.settings.entry is :missing {
     expect registry.assign(owner, title) fails :no_transliteration('æ')
+    expect site.publish(owner, title) fails :no_transliteration('æ')
   } else if model.choose(owner, stem) is some(slug) {
     expect registry.assign(owner, title) == slug
+    expect site.publish(owner, title) == slug
+    if model.slug_of(owner) != slug { model.revision += 1 }
     model.log.push(Grant { owner, stem, slug })
   } else if stem.is_empty() {
     expect registry.assign(owner, title) fails :empty_title
+    expect site.publish(owner, title) fails :empty_title
   } else {
     expect registry.assign(owner, title) fails :no_free_slug
+    expect site.publish(owner, title) fails :no_free_slug
   }
 }
 
 // If the new rules are refused, the old ones stay.
-fn restart_both(
+fn restart_all(
   edit registry: Registry<Int>,
+  edit site: Site,
   edit model: Model,
   change: Change,
   is_reversed: Bool,
@@ -125,14 +165,34 @@ fn restart_both(
   next = model.settings.after(change)
   rows = if is_reversed { registry.snapshot().reversed() } else { registry.snapshot() }
   registry = Registry<Int>.restore(next.rules(), rows) catch RestoreError(e) {
-    expect model.owner_of(e.slug) is not none
-    expect (e.defect is :too_long and e.slug.size > next.limit)
-      or (e.defect is :reserved and next.is_reserved(e.slug))
-    return
+    expect_forbidden(e.slug, e.defect, model, next)
+    return expect_no_restart(edit site, model, next)
   }
 
   expect model.log.all(grant => grant.slug.size <= next.limit and not next.is_reserved(grant.slug))
+  site.restart(next.rules(), is_reversed)
   model.settings = next
+}
+
+fn expect_forbidden(slug: Str, defect: Defect, model: Model, next: Settings) {
+  expect model.owner_of(slug) is not none
+  expect (defect is :too_long and slug.size > next.limit)
+    or (defect is :reserved and next.is_reserved(slug))
+}
+
+fn expect_no_restart(edit site: Site, model: Model, next: Settings) {
+  site.restart(next.rules(), false) catch e {
+    match e {
+      RestoreError(row) => expect_forbidden(row.slug, row.defect, model, next)
+      ChangeError { number, fault: :bad_slug(defect) } =>
+        expect_forbidden(site.saved[number - 1].slug, defect, model, next)
+      else => fail e
+    }
+
+    return
+  }
+
+  panic("the site restarted under rules that forbid one of its slugs")
 }
 
 fn expect_same_targets(registry: Registry<Int>, model: Model) {
@@ -147,22 +207,28 @@ fn expect_same_targets(registry: Registry<Int>, model: Model) {
 
 fn expect_agreement(settings: Settings, steps: [Step]) {
   var registry = Registry<Int>.new(settings.rules()), model = Model { settings }
+  var site = Site.new(settings.rules())
   for at, step in steps {
     match step {
-      :assign(owner, title) => assign_in_both(edit registry, edit model, owner, title.text)
+      :assign(owner, title) =>
+        assign_in_all(edit registry, edit site, edit model, owner, title.text)
       :crowd(title) => for member in 0..12 {
-        assign_in_both(edit registry, edit model, 100 * (at + 1) + member, title.text)
+        assign_in_all(edit registry, edit site, edit model, 100 * (at + 1) + member, title.text)
       }
-      :restart(change, is_reversed) => restart_both(edit registry, edit model, change, is_reversed)
+      :restart(change, is_reversed) =>
+        restart_all(edit registry, edit site, edit model, change, is_reversed)
     }
 
     expect_same_targets(registry, model)
+    expect_same_targets(site.registry, model)
+    expect site.registry.revision == model.revision and site.saved.size == model.revision
   }
 
   // A random step seldom returns to a title, so at the end every owner returns to each of its own.
   for grant in model.log {
     if model.settings.stem(grant.stem) == grant.stem {
       expect registry.assign(grant.owner, grant.stem) == grant.slug
+      expect site.publish(grant.owner, grant.stem) == grant.slug
     }
   }
 }
