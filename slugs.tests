@@ -80,6 +80,19 @@ test "an owner gets a numbered slug back too" {
   expect pages.assign(2, each("News", "news?", "News 2")) == "news-2"
 }
 
+test "renaming between old titles leaves nothing behind but the revision" {
+  var pages = Registry<Int>.new(Rules.new(60, reserved: ["admin"]))
+  for title in ["Admin", "News"] { _ = pages.assign(1, title) }
+  before = copy pages
+  for title in ["Admin", "News", "Admin", "News"] {
+    change = pages.propose(1, title).change else panic("the title differs")
+    if each(false, true) { pages.apply(change) } else { pages.catch_up([change]) }
+  }
+
+  expect pages.issued == before.issued and pages.current == before.current
+  expect pages.numbered == before.numbered and pages.revision == 6
+}
+
 test "an edit beyond the length limit keeps the slug" {
   var pages = Registry<Int>.new(Rules.new(7))
   _ = pages.assign(1, "Opening Hours")

@@ -1,6 +1,6 @@
 // Runs the histories that would make a simpler registry slow, at full size, and prints their times.
 import json
-import slugs { Registry, Row, Rules }
+import slugs { Change, ChangeError, Checkpoint, Registry, Row, Rules }
 
 const count = 1_000_000
 
@@ -10,6 +10,57 @@ fn timed<E>(job: Str, is_right: fn() -> Bool fails E) {
   start = Clock.monotonic()
   if not is_right() { fail WrongAnswer { job } }
   Console.print("{job}: {(Clock.monotonic() - start).ms()} ms")
+}
+
+fn change_for(pages: Registry<Int>, owner: Int, title: Str) -> Change<Int> {
+  pages.propose(owner, title).change else panic("the slug is already current")
+}
+
+// If a call copied or searched the registry, these would take hours.
+fn time_changes(rules: Rules) {
+  var pages = Registry<Int>.new(rules), saved = List<Change<Int>>()
+  timed("propose and apply a million changes", () => {
+    for owner in 1..=count {
+      saved.push(change_for(pages, owner, "Untitled"))
+      pages.apply(saved[owner - 1])
+    }
+
+    pages.revision == count
+  })
+
+  var replica = Registry<Int>.new(rules)
+  saved.reverse()
+  timed("catch up on them, newest first", () => {
+    replica.catch_up(saved)
+    replica.slug_of(count) == "untitled-{count}"
+  })
+
+  timed("take a checkpoint as JSON, and restore it", () => {
+    checkpoint = json.decode<Checkpoint<Int>>(json.encode(pages.checkpoint()))
+    replica = Registry<Int>.restore_checkpoint(rules, checkpoint)
+    replica.revision == count
+  })
+
+  timed("100,000 more, each after a refused change and a refused list", () => {
+    var refusals = 0
+    for owner in count + 1..=count + 100_000 {
+      change = change_for(replica, owner, "Untitled")
+      replica.apply(Change { ..change, slug: "untitled" }) catch ChangeError(_) { refusals += 1 }
+      theft = Change { ..change, number: change.number + 1, owner: 0 }
+      replica.catch_up([change, theft]) catch ChangeError(_) { refusals += 1 }
+      replica.catch_up([change, saved[0]])
+    }
+
+    refusals == 200_000 and replica.revision == count + 100_000
+  })
+
+  timed("a million renames between two titles", () => {
+    for turn in 0..count {
+      pages.apply(change_for(pages, 2, if turn % 2 == 0 { "Named" } else { "Untitled" }))
+    }
+
+    pages.revision == 2 * count and pages.checkpoint().row_count == count + 1
+  })
 }
 
 fn main() {
@@ -50,6 +101,7 @@ fn main() {
     granted == 99_999
   })
 
+  time_changes(rules)
   timed("a title of 10 MB", () => rules.stem("Éß ".repeat(2_000_000)) == "ess-".repeat(14) + "ess")
   timed("a million accents on one letter", () => {
     rules.stem("e" + "\u{301}\u{323}".repeat(count / 2)) == "e"
