@@ -22,7 +22,7 @@ fn main() {
   }
 }
 ```
-demo/main.stet is a longer example, which handles refusals.
+That example saves everything at once. A site should [save one change at a time](#saving-one-change-at-a-time), as demo/main.stet does.
 
 | Call | What it does |
 |-|-|
@@ -31,10 +31,66 @@ demo/main.stet is a longer example, which handles refusals.
 | `assign(owner, title)` | Registers or renames an owner, and returns its slug. Fails with a `Refusal`: `:empty_title`, `:no_transliteration(char)` or `:no_free_slug`. |
 | `resolve(slug)` | Returns the slug's `owner`, that owner's `current` slug and `is_redirect`, or none. |
 | `owner_of(slug)`, `slug_of(owner)` | Return just the owner, or just the current slug, or none. |
+| `revision` | Starts at 0, and goes up by one whenever an owner's current slug is set or changed, by `assign` too. |
+| `propose(owner, title)` | Returns the `slug` that `assign` would, or fails as it would, and changes nothing. With it comes a `change`, unless the slug is already the owner's current one. |
+| `apply(change)` | Does what the change's request would have done, or fails with a `ChangeError`. |
+| `catch_up(changes)` | Applies a list in any order, all or none, or fails with a `ChangeError`. Copies count once, and changes that were applied before are passed over. |
+| `checkpoint()` | Returns a `Checkpoint`, which has the `revision`, the `rows` and their `row_count`, to save as JSON or bytes. |
+| `Registry<Owner>.restore_checkpoint(rules, checkpoint)` | Rebuilds a registry at that revision. Fails as `restore` does, or with `WrongRowCount` if a row has gone missing. |
 | `snapshot()` | Returns a plain `Row` for each slug, to save as JSON, as bytes or in a table. |
-| `Registry<Owner>.restore(rules, rows)` | Rebuilds a registry, or fails with a `RestoreError` that names the slug at fault. |
+| `Registry<Owner>.restore(rules, rows)` | Rebuilds a registry at revision 0, or fails with a `RestoreError` that names the slug at fault. |
 
-A registry is a value in memory, and saving it is up to you. Save a new slug before you publish it, and keep every row, with its `in_place_of`. `restore` can't tell that a redirect's row has been lost, and that slug could then go to someone else.
+A registry is a value in memory, and saving it is up to you. Save a new slug before you publish it. If you save a snapshot, keep every row, with its `in_place_of`. `restore` can't tell that a redirect's row has been lost, and that slug could then go to someone else.
+
+## Saving one change at a time
+A `Change` has a `number`, which is the revision that it leads to, an `owner`, a `slug` and an optional `in_place_of`. Save all four, as JSON, as bytes or as one row of a table. Here `db` is your database, and demo/database.stet stands in for one.
+
+```stet
+fn start_up(db: Database) -> Registry<Int> {
+  var articles = match db.load_checkpoint() {
+    some(checkpoint) => Registry<Int>.restore_checkpoint(site_rules(), checkpoint)
+    none => Registry<Int>.new(site_rules())
+  }
+
+  articles.catch_up(db.changes_after(articles.revision))
+  articles
+}
+
+// Returns the article's slug, once it's safe to publish.
+fn save_title(edit articles: Registry<Int>, edit db: Database, id: Int, title: Str) -> Text {
+  loop {
+    newer = db.changes_after(articles.revision)
+    articles.catch_up(newer) catch ChangeError { fault: :missing, .. } { articles = start_up(db) }
+
+    proposal = articles.propose(id, title)
+    change = proposal.change else return proposal.slug
+    db.save(change) catch :number_taken { continue }
+    articles.apply(change)
+    return proposal.slug
+  }
+}
+```
+- **Starting up.** Restore the latest checkpoint, if there is one, and catch up on the changes since.
+- **Publishing.** Catch up, propose, save, apply, and only then publish. To preview an address, just propose. That holds the slug for nobody.
+- **A failed save.** Don't apply the change, and don't publish. The registry hasn't moved on, so there's nothing to undo. If the change was saved after all, the next catch-up brings it in.
+- **A lost race.** Two servers propose the same number, and the database keeps one change for it. The loser applies that one, by catching up, and proposes again.
+- **Throwing changes away.** Once a checkpoint is saved, the changes before its revision can go. Keep the newest, and have the database refuse any number that isn't above it, or a slow server could reuse one. A server that's too far behind then finds a gap, and starts up again.
+
+**Losing the newest changes can't be noticed.** What's left is a whole history, only shorter, so their slugs could go to someone else. A change has to be safely stored before its slug is published.
+
+`assign` uses up a number without giving you its change, so a site that saves changes shouldn't call it. To move over from a snapshot, `restore` it and save a checkpoint before the first change. To change the rules, restore a checkpoint under the new ones, since a snapshot would start the numbers again.
+
+A `ChangeError` has a `number` and a `fault`. Titles aren't spelled again, so changes replay under any rules that allow their slugs.
+
+| Fault | The change with that number |
+|-|-|
+| `:not_next(expected)` | was given to `apply`, and isn't the next one. |
+| `:missing` | is the first that a list leaves out after the revision. |
+| `:conflicting` | is in a list twice, with differences. |
+| `:parted` | is at or below the revision, but its slug doesn't belong to its owner here. The histories have parted. |
+| `:someone_elses` | has a slug that belongs to another owner. |
+| `:other_stem` | has a slug that its owner already has, with a different `in_place_of`. |
+| `:bad_slug(defect)` | has a slug that's `:malformed`, `:too_long` or `:reserved`, that doesn't fit its `in_place_of` (`:wrong_stem`), or that's for a stem which its owner already has a slug for (`:repeated_stem`). |
 
 ## How a title is spelled
 A slug is words of `a` to `z` and `0` to `9`, joined by single hyphens.

@@ -1,0 +1,39 @@
+// Stands in for the database that a site's servers share.
+import json
+import slugs { Change, Checkpoint }
+
+pub type ArticleId = Int
+pub type SaveError = unavailable | number_taken
+
+pub data Database {
+  checkpoint: Text? = none,
+  // Each change's JSON, by its number.
+  changes: Map<Int, Text> = Map(),
+  // The demo sets these to make the next save fail, or lose to another server's.
+  is_down: Bool = false,
+  rival: Change<ArticleId>? = none,
+}
+
+pub fn Database.save(edit self, change: Change<ArticleId>) fails SaveError {
+  if @is_down { fail :unavailable }
+  if @rival.take() is some(rival) { @changes[rival.number] = json.encode(rival) }
+
+  // A unique key isn't enough, since a slow server could reuse a number that was thrown away.
+  if @changes.any((number, _) => number >= change.number) { fail :number_taken }
+  @changes[change.number] = json.encode(change)
+}
+
+pub fn Database.changes_after(self, revision: Int) -> List<Change<ArticleId>> {
+  newer = @changes.filter((number, _) => number > revision)
+  newer.map((_, saved) => json.decode<Change<ArticleId>>(saved))
+}
+
+// The checkpoint's own change is kept, which shows `save` and the other servers how far it got.
+pub fn Database.save_checkpoint(edit self, checkpoint: Checkpoint<ArticleId>) {
+  @checkpoint = json.encode(checkpoint)
+  @changes.retain((number, _) => number >= checkpoint.revision)
+}
+
+pub fn Database.load_checkpoint(self) -> Checkpoint<ArticleId>? {
+  json.decode<Checkpoint<ArticleId>>(try @checkpoint)
+}
