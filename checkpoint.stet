@@ -21,6 +21,9 @@ pub WrongRowCount is Shown {
 }
 
 pub fn Registry.checkpoint(self) -> Checkpoint<Owner> {
+  claim result.revision == @revision and result.row_count == result.rows.size
+  claim @is_described_by(result.rows) and are_consistent(result.rows, @rules)
+
   Checkpoint { revision: @revision, row_count: @issued.size, rows: @snapshot() }
 }
 
@@ -29,6 +32,18 @@ pub fn Registry.restore_checkpoint(
   take rules: Rules,
   checkpoint: Checkpoint<Owner>,
 ) -> Registry<Owner> fails WrongRowCount | RestoreError {
+  claim if checkpoint.rows.size != checkpoint.row_count {
+    fails WrongRowCount { .. }
+  } else {
+    succeeds == are_consistent(checkpoint.rows, old rules)
+  }
+
+  claim if succeeds {
+    result.is_described_by(checkpoint.rows)
+      and identical(result.rules, old rules)
+      and result.revision == checkpoint.revision
+  }
+
   Checkpoint { revision, row_count, rows } = checkpoint
   if rows.size != row_count { fail WrongRowCount { expected: row_count, found: rows.size } }
 

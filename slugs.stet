@@ -5,7 +5,7 @@ pub module
 
 must only panic explicitly
 
-part catch_up, changes, checkpoint, snapshot
+part catch_up, changes, checkpoint, snapshot, proofs/replay
 
 import bytes { Bytes }
 import json { Json }
@@ -63,6 +63,8 @@ pub type Registry<Owner: Key + Copy + Owned> {
       if (old self).owner_of(slug) is some(first) { @owner_of(slug) == first }
     }
   }
+  // Nor does an owner lose the slug that it would return to.
+  claim every pub method { @keeps_earlier_slugs(old self) }
 
 pub fn Registry.new(take rules: Rules) -> Registry<Owner> {
   claim identical(result.rules, old rules) and result.revision == 0
@@ -215,5 +217,13 @@ internal spec fn Registry.is_lowest_available(self, slug: Str, stem: Str) -> Boo
 internal spec fn Registry.has_no_number_for(self, stem: Str) -> Bool {
   every slug: Text {
     if is_numbered_from(slug, stem, @rules.max_length) { not @is_available(slug) }
+  }
+}
+
+spec fn Registry.keeps_earlier_slugs(self, before: Registry<Owner>) -> Bool {
+  every owner: Owner {
+    every stem: Text {
+      if before.earlier_slug(owner, stem) is some(slug) { @earlier_slug(owner, stem) == slug }
+    }
   }
 }
