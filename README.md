@@ -103,27 +103,36 @@ A slug is words of `a` to `z` and `0` to `9`, joined by single hyphens.
 The words are cut at the limit, which gives the *stem*. If that's reserved or someone else's, it gets the lowest free number from 2 up, and is shortened to make room. With a limit of 4, "News" gives `news`, `ne-2` and so on to `n-99`, and is then refused.
 
 ## What's proved
-These hold for any run of requests. They're checked for owners that are Ints. What one call does is also checked for a Text, a record and a tuple.
+These hold for any run of requests and changes, however stale or damaged the changes are. They're checked for owners that are Ints. What one call does is also checked for a Text, a record and a tuple.
 - Every issued slug resolves to its original owner and that owner's current slug, which is never itself a redirect. No slug passes to someone else.
 - An issued slug has the shape above, so it's never empty and needs no escaping in an address. It's within the limit, and isn't reserved.
 - A reserved word is reserved as you wrote it, with A to Z in lower case, and as a title that says it would be spelled. Nothing else is reserved.
 - An owner that returns to an earlier title gets the same slug back. Otherwise, a stem that's free is granted as it is.
 - A stem that's taken or reserved gets the lowest number from 2 up that makes it free, after as much of the stem as fits. It's refused only when no number that fits is free.
-- A title's slug is always its stem or a numbered form of it, whatever rows the registry was restored from.
+- A title's slug is always its stem or a numbered form of it, whatever rows the registry was restored from and whatever changes it has applied.
 - A title that can't be spelled, or has no words, is refused, and never with `:no_free_slug`.
 - A refused request changes nothing, and no request changes another owner's slug.
 - A snapshot can always be restored under the same rules. Every slug then leads where it did, and the next request gets the same slug or refusal as it would have.
 - A snapshot can be restored under other rules exactly when they allow every slug in it. Every slug then leads where it did. An owner still gets its slug back for a title whose stem is the same, and a change of reserved words changes no stem.
 - `restore` accepts rows exactly when the rules allow each slug, each numbered slug fits the stem that it's in place of, each owner has one current slug, no slug is listed twice, and no owner has two for one stem. The registry then holds exactly those rows and keeps the rules above.
-- `assign` always ends, and no index or sum in the package goes out of range.
+- A request raises the revision by one exactly when it sets or changes its owner's current slug.
+- A proposal gives the slug or refusal that a request would, with a change unless that slug is already the owner's current one. Applying that change leaves the very same registry as the request would have. Proposing can't change anything, since it only reads.
+- `apply` accepts a change exactly when its number is next, the rules allow its slug, the slug fits its `in_place_of`, and either the owner already has that slug with that `in_place_of`, or nobody has it and the owner has no slug for its stem. A wrong number is refused with the one expected.
+- `catch_up` accepts a list exactly when no two changes with one number differ, each old change's slug is its owner's, the new ones have no gap, and `apply` would accept each in its turn. It then adds just their slugs, and each owner's latest is current.
+- A refused change or list changes nothing. No change alters the slug that an owner returns to.
+- Under the same rules, a registry that's new or restored from any checkpoint, and is given the changes since in one list, holds the same as the one that made them. The list may be in any order, with copies and older changes. Both then resolve every slug alike, and give the same slug or refusal to every later request.
+- `restore_checkpoint` accepts a checkpoint exactly when `restore` would accept its rows and they match its count. So one that has lost a row is refused.
+- `assign`, `propose` and `catch_up` always end, and no index or sum in the package goes out of range.
 
-The proofs start from a title's words, and end at the rows. They say that the stem is those words cut at the limit, but not which words they are. Nor do they say that accepted rows are the ones that you saved: a row that's lost, or changed to another that could be true, isn't noticed.
+The proofs start from a title's words, and end at the rows and changes. They say that the stem is those words cut at the limit, but not which words they are. Nor do they say that accepted rows and changes are the ones that you saved. One that's altered to another that could be true isn't noticed, and nor is a checkpoint's altered revision, or a row that's lost from a snapshot.
 
-Two things are checked at run time. Passing a limit below 1 panics, so test one that comes from a setting. `assign` panics if a stem's number would reach 10^18.
+Three things are checked at run time. Passing a limit below 1 panics, so test one that comes from a setting. `assign` and `propose` panic if a stem's number would reach 10^18. They and `apply` panic if the revision would pass the largest Int.
 
 ## What's only tested
 - Which words a title is spelled as, which titles can't be spelled, and which tables are refused. tests/spelling_model.tests compares spelling with a plain model, and spelling.tests tries Unicode's letters, accents and numerals.
-- That a whole run of requests gets the right answers across restores, while the reserved words, the limit and the table change. tests/model.tests compares this with a plain model.
+- That a whole run of requests gets the right answers across restores, checkpoints and replays, while the reserved words, the limit and the table change. tests/model.tests compares this with a plain model.
 - Owners that are variants, lists or optionals.
-- Writing rows as JSON or bytes, the order of a snapshot's rows, and which defect a bad row is refused for.
-- Speed. In test/large.stet, a million owners with the same title take about a second, and so do a million renames of one owner.
+- Writing rows, changes and checkpoints as JSON or bytes, the order of a snapshot's rows, and which defect a bad row is refused for.
+- Which fault a bad change or list is refused for, and which number it names. tests/catch_up_model.tests compares these with a plain model.
+- That renaming between old titles doesn't make the registry grow.
+- Speed. In test/large.stet, a million owners with the same title take a second or two, and so do a million renames of one owner, a million proposed and applied changes, and catching up on those. With a million slugs, a proposal, a change or a short list takes a few microseconds, even if it's refused. That's an average: now and then an accepted change pays for earlier ones, when a table grows or it fills the last gap below a long run of numbers. Filling one below 900,000 took 0.2 s, once.

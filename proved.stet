@@ -1,5 +1,5 @@
 // Laws about several calls. This file is only here for its proofs, and users can't import it.
-import ./slugs { Refusal, Registry, Rules, Unknown }
+import ./slugs { Change, Refusal, Registry, Rules, Unknown }
 
 pub data Request { owner: Int, title: Text }
 
@@ -153,6 +153,120 @@ pub fn stem_with_other_reserved_words(
   stem == (after.stem(title) catch _ { return false })
 }
 
+// Proposing gives a request's slug or refusal, and applying its change then leaves the very same
+// registry as the request would have.
+pub fn propose_and_apply(edit registry: Registry<Int>, request: Request) -> ProofOnly<Bool> {
+  claim succeeds and result
+
+  var assigned = copy registry
+  expected = answer(edit assigned, request)
+  proposal = registry.propose(request.owner, request.title) catch e {
+    return proof_only(expected == :refused(e) and identical(registry, assigned))
+  }
+
+  if proposal.change is some(change) { registry.apply(change) }
+  proof_only(expected == :granted(proposal.slug) and identical(registry, assigned))
+}
+
+// Registries that hold the same resolve every slug alike.
+pub proof fn resolve_alike(a: Registry<Int>, b: Registry<Int>, slug: Text) {
+  require a.holds_same_as(b)
+
+  claim a.resolve(slug) == b.resolve(slug)
+}
+
+// They also answer a request alike, and then still hold the same, so this goes for any run of them.
+pub fn answer_alike(edit a: Registry<Int>, edit b: Registry<Int>, request: Request) -> Bool {
+  proved require a.holds_same_as(b)
+
+  claim result and a.holds_same_as(b)
+
+  proof slugs.same_slugs_to_return_to(a, b)
+  answer(edit a, request) == answer(edit b, request)
+}
+
+// A new registry that receives a site's changes, in any order and with any copies, holds the same
+// as that site.
+pub fn rebuild_from_nothing(
+  rules: Rules,
+  requests: [Request],
+  received: [Change<Int>],
+) -> ProofOnly<Bool> {
+  claim succeeds and result
+
+  var site = Registry<Int>.new(rules)
+  rebuild(edit site, Registry<Int>.new(rules), [], requests, received)
+}
+
+// So does one that's restored from any checkpoint, even if it also receives changes from before it.
+pub fn rebuild_from_checkpoint(
+  edit site: Registry<Int>,
+  before: [Request],
+  since: [Request],
+  received: [Change<Int>],
+) -> ProofOnly<Bool> {
+  claim succeeds and result
+
+  older = publish_all(edit site, before)
+  checkpoint = site.checkpoint()
+  replica = Registry<Int>.restore_checkpoint(site.rules, checkpoint)
+  proof slugs.same_rows_same_answers(replica, site, checkpoint.rows)
+  rebuild(edit site, replica, older, since, received)
+}
+
+fn rebuild(
+  edit site: Registry<Int>,
+  take replica: Registry<Int>,
+  older: [Change<Int>],
+  requests: [Request],
+  received: [Change<Int>],
+) -> ProofOnly<Bool> {
+  proved require replica.holds_same_as(site) and site.has_applied(older)
+
+  claim succeeds and result
+
+  saved = publish_all(edit site, requests)
+  has_all = saved.all(change => received.has(change))
+  has_no_others = received.all(change => saved.has(change) or older.has(change))
+  if not (has_all and has_no_others) { return proof_only(true) }
+
+  proof slugs.log_replays(old site, site, replica, older, saved, received)
+  replica.catch_up(received)
+  proof slugs.replays_agree(old replica, replica, site, received)
+  proof_only(replica.holds_same_as(site))
+}
+
+// Proposes and applies each request, and returns the changes.
+fn publish_all(edit site: Registry<Int>, requests: [Request]) -> List<Change<Int>> {
+  claim succeeds and site.is_reached_by(result, old site)
+
+  var saved = List<Change<Int>>()
+  for request in requests {
+    invariant site.is_reached_by(saved, old site)
+
+    proposal = site.propose(request.owner, request.title) catch _ { continue }
+    change = proposal.change else continue
+    spec before = site
+    spec shorter = saved
+    site.apply(change)
+    saved.push(change)
+    proof slugs.log_grows(old site, before, site, shorter, saved, change)
+  }
+
+  saved
+}
+
+// A checkpoint is refused if any one of its rows is taken out.
+pub fn lose_row(registry: Registry<Int>, rules: Rules, at: Size) -> Bool {
+  claim result
+
+  var checkpoint = registry.checkpoint()
+  if at >= checkpoint.rows.size { return true }
+  _ = checkpoint.rows.remove(at)
+  _ = Registry<Int>.restore_checkpoint(rules, checkpoint) catch _ { return true }
+  false
+}
+
 pub data Page { site: Text, id: Int }
 
 // Generic code is proved for the types that the package gives it, so these add a text, a record and
@@ -160,19 +274,19 @@ pub data Page { site: Text, id: Int }
 pub fn with_text_owner(rules: Rules, owner: Text, title: Str) -> Bool {
   claim if succeeds { result }
 
-  is_found_after_restore(rules, owner, title)
+  is_found_after_restore(rules, owner, title) and is_found_after_change(rules, owner, title)
 }
 
 pub fn with_record_owner(rules: Rules, owner: Page, title: Str) -> Bool {
   claim if succeeds { result }
 
-  is_found_after_restore(rules, owner, title)
+  is_found_after_restore(rules, owner, title) and is_found_after_change(rules, owner, title)
 }
 
 pub fn with_tuple_owner(rules: Rules, owner: (Text, Int), title: Str) -> Bool {
   claim if succeeds { result }
 
-  is_found_after_restore(rules, owner, title)
+  is_found_after_restore(rules, owner, title) and is_found_after_change(rules, owner, title)
 }
 
 fn is_found_after_restore<Owner: Key + Copy + Owned>(
@@ -183,4 +297,19 @@ fn is_found_after_restore<Owner: Key + Copy + Owned>(
   var registry = Registry<Owner>.new(rules)
   slug = registry.assign(owner, title)
   Registry<Owner>.restore(rules, registry.snapshot()).resolve(slug)?.owner == owner
+}
+
+fn is_found_after_change<Owner: Key + Copy + Owned>(
+  rules: Rules,
+  owner: Owner,
+  title: Str,
+) -> Bool {
+  claim if succeeds { result }
+
+  var site = Registry<Owner>.new(rules)
+  var replica = Registry<Owner>.restore_checkpoint(rules, site.checkpoint())
+  change = site.propose(owner, title).change else return false
+  site.apply(change)
+  replica.catch_up([change])
+  site.owner_of(change.slug) == owner and replica.owner_of(change.slug) == owner
 }

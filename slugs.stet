@@ -227,3 +227,11 @@ spec fn Registry.keeps_earlier_slugs(self, before: Registry<Owner>) -> Bool {
     }
   }
 }
+
+// Whether two registries have the same rules, revision, issued slugs and current slugs.
+internal spec fn Registry.holds_same_as(self, other: Registry<Owner>) -> Bool {
+  identical(@rules, other.rules)
+    and @revision == other.revision
+    and (every slug: Text { @issued.get(slug) == other.issued.get(slug) })
+    and every owner: Owner { @slug_of(owner) == other.slug_of(owner) }
+}

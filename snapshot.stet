@@ -150,6 +150,8 @@ internal proof fn same_rows_same_answers<Owner: Key + Copy + Owned>(
     every stem: Text { a.earlier_slug(owner, stem) == b.earlier_slug(owner, stem) }
   }
 
+  claim if identical(a.rules, b.rules) and a.revision == b.revision { a.holds_same_as(b) }
+
   prove every slug, grant in a.issued { b.issued.get(slug) == grant }
   prove every slug, grant in b.issued { a.issued.get(slug) == grant }
   prove every key, slug in a.numbered { b.numbered.get(key) == slug }

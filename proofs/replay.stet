@@ -71,3 +71,105 @@ proof fn follows_in_turn<Owner: Key + Copy + Owned>(
 
   claim next.follows(start, changes)
 }
+
+// Whether a log has just the changes that led from `start` to this registry.
+internal spec fn Registry.is_reached_by(
+  self,
+  log: [Change<Owner>],
+  start: Registry<Owner>,
+) -> Bool {
+  start.accepts(log)
+    and @follows(start, log)
+    and every change in log { start.revision < change.number <= @revision }
+}
+
+internal proof fn log_grows<Owner: Key + Copy + Owned>(
+  start: Registry<Owner>,
+  now: Registry<Owner>,
+  next: Registry<Owner>,
+  log: [Change<Owner>],
+  longer: [Change<Owner>],
+  change: Change<Owner>,
+) {
+  require now.is_reached_by(log, start), longer == log + [change]
+  require change.number == now.revision + 1, now.admits(change)
+  require next.is_one_change_after(now, change)
+
+  claim next.is_reached_by(longer, start)
+
+  prove every old_change in log { longer.has(old_change) }
+  prove every other in longer { other == change or log.has(other) }
+  prove longer.has(change)
+  prove now.follows(start, longer)
+  prove has_no_conflict(longer)
+
+  admits_in_turn(start, now, change, longer)
+  follows_in_turn(start, now, next, change, longer)
+  prove every other in log { start.admits_among(other, longer) }
+  prove start.accepts(longer)
+}
+
+// A registry passes over the changes that led to it.
+internal spec fn Registry.has_applied(self, older: [Change<Owner>]) -> Bool {
+  has_no_conflict(older) and every change in older {
+    change.number <= @revision and @owner_of(change.slug) == change.owner
+  }
+}
+
+// A log can be replayed on a copy of its start, in any order and among older changes.
+internal proof fn log_replays<Owner: Key + Copy + Owned>(
+  start: Registry<Owner>,
+  end: Registry<Owner>,
+  replica: Registry<Owner>,
+  older: [Change<Owner>],
+  log: [Change<Owner>],
+  received: [Change<Owner>],
+) {
+  require end.is_reached_by(log, start), start.has_applied(older), replica.holds_same_as(start)
+  require every change in log { received.has(change) }
+  require every change in received { log.has(change) or older.has(change) }
+
+  claim replica.accepts(received) and end.follows(replica, received)
+  claim every change in received { change.number <= end.revision }
+
+  same_slugs_to_return_to(replica, start)
+  prove every change in received {
+    if change.number > start.revision { log.has(change) }
+  }
+
+  prove has_no_conflict(received)
+  prove every change in log { start.admits_among(change, received) }
+  prove every change in log { replica.admits_among(change, received) }
+  prove end.follows(start, received)
+}
+
+// A list leads to only one registry.
+internal proof fn replays_agree<Owner: Key + Copy + Owned>(
+  start: Registry<Owner>,
+  a: Registry<Owner>,
+  b: Registry<Owner>,
+  changes: [Change<Owner>],
+) {
+  require has_no_conflict(changes), a.follows(start, changes), b.follows(start, changes)
+  require every change in changes { change.number <= a.revision and change.number <= b.revision }
+
+  claim a.holds_same_as(b)
+
+  prove a.revision == b.revision
+  prove every slug, grant in a.issued { b.issued.get(slug) == grant }
+  prove every slug, grant in b.issued { a.issued.get(slug) == grant }
+}
+
+internal proof fn same_slugs_to_return_to<Owner: Key + Copy + Owned>(
+  a: Registry<Owner>,
+  b: Registry<Owner>,
+) {
+  require a.holds_same_as(b)
+
+  claim every owner: Owner {
+    every stem: Text { a.earlier_slug(owner, stem) == b.earlier_slug(owner, stem) }
+  }
+
+  prove every key, slug in a.numbered { b.numbered.get(key) == slug }
+  prove every key, slug in b.numbered { a.numbered.get(key) == slug }
+}
