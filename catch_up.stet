@@ -30,6 +30,7 @@ pub fn Registry.catch_up(edit self, changes: [Change<Owner>]) fails ChangeError 
   last = changes.max_by(change => change.number)?.number else return
   @check_up_to(last, changes, by_number)
   while @revision < last {
+    // The list's changes up to the revision have been applied, and no others.
     invariant @follows(old self, changes) and @keeps_earlier_slugs(old self)
     decreases last - @revision
 

@@ -242,6 +242,7 @@ fn publish_all(edit site: Registry<Int>, requests: [Request]) -> List<Change<Int
 
   var saved = List<Change<Int>>()
   for request in requests {
+    // What's been saved is always enough to rebuild the site.
     invariant site.is_reached_by(saved, old site)
 
     proposal = site.propose(request.owner, request.title) catch _ { continue }

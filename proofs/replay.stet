@@ -57,6 +57,7 @@ proof fn admits_in_turn<Owner: Key + Copy + Owned>(
   claim now.admits(change) == start.admits_among(change, changes)
 }
 
+// Applying a list's next change takes a registry one step further along it.
 proof fn follows_in_turn<Owner: Key + Copy + Owned>(
   start: Registry<Owner>,
   now: Registry<Owner>,
@@ -83,6 +84,7 @@ internal spec fn Registry.is_reached_by(
     and every change in log { start.revision < change.number <= @revision }
 }
 
+// That still holds when the next change is applied and added to the log.
 internal proof fn log_grows<Owner: Key + Copy + Owned>(
   start: Registry<Owner>,
   now: Registry<Owner>,
@@ -96,12 +98,6 @@ internal proof fn log_grows<Owner: Key + Copy + Owned>(
   require next.is_one_change_after(now, change)
 
   claim next.is_reached_by(longer, start)
-
-  prove every old_change in log { longer.has(old_change) }
-  prove every other in longer { other == change or log.has(other) }
-  prove longer.has(change)
-  prove now.follows(start, longer)
-  prove has_no_conflict(longer)
 
   admits_in_turn(start, now, change, longer)
   follows_in_turn(start, now, next, change, longer)
