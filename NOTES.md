@@ -1,13 +1,13 @@
 # Notes
 ## Open questions
-- **Should a change be refused if it would alter the slug that an owner returns to?** The ticket's list of refusals leaves out two such changes, which only damage or another history can produce. One gives an owner's slug a different `in_place_of`. The other issues a slug in place of one that the owner already has, such as `news-2-2` for the owner of `news-2`. Here both are refused, to keep rule 4.
+- **What should reserving do if the word is already someone's slug?** The ticket doesn't say. The slug has to go on leading to its owner, can't be both issued and reserved, and has to restore under the registry's rules (rules 1, 3 and 6). So here the word is refused, naming the slug, and nothing changes. That goes for a redirect too, so a word that has ever been issued can never be reserved.
 
 ## What must always hold
 1. Every slug ever issued leads, in one step, to its original owner and that owner's current slug.
 2. No slug ever passes to someone else.
 3. An issued slug is never empty, reserved or too long, and is safe to put in an address.
 4. An owner who returns to an earlier title gets its earlier slug back.
-5. A proposal changes nothing, and neither does a refused request, change or list of changes.
+5. A proposal changes nothing, and neither does a refused request, change, list of changes or word to reserve.
 6. A registry that's exported and restored under the same rules answers as it did before, though its revision is 0.
 7. A stem that's taken or reserved gets the lowest free number, and is refused only when none fits.
 8. A title's slug is its stem or a numbered form of it, whatever rows were restored or changes applied.
@@ -17,6 +17,9 @@
 12. No change, however stale or damaged, takes a slug from its owner, adds one that the rules forbid, or leaves rows that a restore refuses.
 13. A checkpoint that has lost a row is refused.
 14. Proposing, applying and catching up take time in proportion to the changes, even when refused. Renaming between old titles doesn't make the registry grow.
+15. A word that's reserved in a running registry counts exactly as one that was in the list from the start.
+16. Reserving a word leaves the limit, the spelling of titles, the other reserved words, the slugs and the revision as they were.
+17. Reserving is as quick with a million slugs as with ten.
 
 ## Other rules
 - An owner can't be deleted. The application knows which of its owners are gone.
@@ -27,6 +30,7 @@
 - Titles with the same stem count as the same title, so a change of case or punctuation, or one beyond the length limit, keeps the slug.
 - A title that spells out one of its owner's slugs, as "News 2" does `news-2`, gets that slug, unless the owner already has a numbered one for that title.
 - Reserved words are whole slugs. Reserving `admin` leaves `admin-2` and `admin-guide` free.
+- A word can't be reserved if any of its forms has been issued: as written, in lower case, or as a title would be spelled. Its other forms then stay free. The word isn't cut at the limit, so a slug that's only its beginning doesn't count.
 - `resolve` matches exactly, so `News` doesn't find `news`.
 - The cut at the limit may fall inside a word, but never leaves a hyphen at the end.
 - Of the styled letters that Unicode counts as symbols, only whole alphabets of A to Z are spelled, even where one is also an emoji, as 🅰 is. The emoji ℹ is a letter to Unicode, and is spelled `i`. Flags separate words. Look-alikes that Unicode doesn't tie to a plain letter, such as the small capital ᴀ, need an entry.
@@ -42,5 +46,7 @@
 - `restore` only checks that rows agree with each other. If a redirect's row is lost, its slug can go to someone else. If an `in_place_of` is lost, its owner gets a new number on returning to that title.
 - A checkpoint notices a lost row by counting, so it also refuses an extra one. The count is checked before the rows are. A row that's changed to another that could be true isn't noticed.
 - A change isn't asked why its slug was numbered, any more than a row is. One that names its owner's current slug is applied, and only raises the revision.
+- A change is refused if it would alter the slug that an owner returns to. One that gives an owner's slug a different `in_place_of` is `:other_stem`. One that issues a slug in place of one that the owner already has, such as `news-2-2` for the owner of `news-2`, is `:repeated_stem`.
+- A change's number is checked before its slug, so a stale change is refused as stale even if its slug has since been reserved.
 - A list of changes with several faults gets the same refusal in any order. Two changes with one number come first, then histories that have parted, and then a gap or a bad change. Of each kind, the lowest number is named.
 - A change numbered 0 or below counts as one at or below the revision.
