@@ -15,24 +15,31 @@ const max_number = 999_999_999_999_999_999
 
 type RunLength = Int where 1 <= it <= max_number
 
+// A run is two or more slugs in a row, within a series, that are known not to be free. A slug never
+// becomes free again, so a run is never out of date.
 pub type Numbering {
-  // For the first slug of a series, how many slugs from there on are known not to be free. A slug
-  // never becomes free again, so a run is never out of date.
-  runs: Map<Text, RunLength> = Map(),
+  // Each run's length is kept under its first slug and under its last, so that a slug which fills
+  // a gap joins the runs on both sides without going through them. The last is a prefix and a
+  // number, since no search looks it up, and that's quicker to make than its text.
+  by_first: Map<Text, RunLength> = Map(),
+  by_last: Map<(Text, Int), RunLength> = Map(),
 }
   // A run stays within its series.
-  claim every first, length in @runs {
+  claim every first, length in @by_first {
     width(number_in(first) + length - 1) == width(number_in(first))
+  }
+  claim every last, length in @by_last {
+    last.1 - length + 1 >= first_number and width(last.1 - length + 1) == width(last.1)
   }
 
 // Whether a search may pass over a slug without asking if it's free.
 pub spec fn Numbering.skips(self, slug: [u8]) -> Bool {
-  any first, length in @runs { is_in_run(slug, first, length) }
+  (any first, length in @by_first { is_in_run(slug, prefix_in(first), number_in(first), length) })
+    or any last, length in @by_last { is_in_run(slug, last.0, last.1 - length + 1, length) }
 }
 
-spec fn is_in_run(slug: [u8], first: [u8], length: Int) -> Bool {
-  slug == joined(prefix_in(first), number_in(slug))
-    and number_in(first) <= number_in(slug) < number_in(first) + length
+spec fn is_in_run(slug: [u8], prefix: [u8], first: Int, length: Int) -> Bool {
+  slug == joined(prefix, number_in(slug)) and first <= number_in(slug) < first + length
 }
 
 pub fn Numbering.new() -> Numbering {
@@ -77,7 +84,7 @@ pub fn Numbering.lowest_free(self, stem: Str, limit: Int, is_free: pure fn(Str) 
     proof joined_reads_back(cut_to(stem, room_beside(number, limit)), number)
     if is_free(slug) { return slug }
 
-    length = @runs.get(slug) else 1
+    length = @by_first.get(slug) else 1
 
     // The numbers in a run have one width, so they all follow the same part of the stem.
     prove every other: Text {
@@ -95,42 +102,39 @@ pub fn Numbering.lowest_free(self, stem: Str, limit: Int, is_free: pure fn(Str) 
   panic("more slugs are taken than a registry can hold")
 }
 
-// Call this after a slug is issued. It goes by the slug's text, since a title such as "Top 10"
-// takes a number too.
+// Call this once for each slug, as it stops being free. It goes by the slug's text, since a title
+// such as "Top 10" takes a number too.
 pub fn Numbering.record(edit self, slug: Str, is_free: pure fn(Str) -> Bool) {
+  proved require not is_free(slug)
+
   claim every other: Text {
     if @skips(other) { (old self).skips(other) or not is_free(other) }
   }
 
   (prefix, some(digits)) = slug.cut_last('-') else return
-  if not (1 <= digits.size <= max_digits and digits.bytes.all(byte => byte.is_digit())) { return }
+  if not (1 <= digits.size <= max_digits) { return }
+  number = digits.bytes.parse_digits(10) else return
+  lowest = max(10.pow(digits.size - 1), first_number)
+  highest = 10.pow(digits.size) - 1
+  if number < lowest { return }
 
-  first = max(10.pow(digits.size - 1), first_number)
-  end = 10.pow(digits.size)
-  first_slug = "{prefix}-{first}"
-  proof joined_reads_back(prefix, first)
-  prove first_slug == joined(prefix, first)
-
-  // The run stays in its series, since `first` and every number below `end` have the same width.
-  prove width(first) == digits.size by {
-    width_is_below_power(first, digits.size)
-    if digits.size > 1 { width_is_below_power(first, digits.size - 1) }
+  // Each loop takes one step, apart from those over words that were reserved from the start.
+  var first = number, last = number
+  while first > lowest {
+    length = @by_last.swap_remove((prefix, first - 1))
+    if length is none and is_free("{prefix}-{first - 1}") { break }
+    first -= length else 1
   }
 
-  var next = first + (@runs.get(first_slug) else 0)
-  proof width_is_below_power(next - 1, digits.size)
-  while next < end and not is_free("{prefix}-{next}") {
-    invariant first <= next <= end
-    invariant every other: Text {
-      if is_in_run(other, first_slug, next - first) { @skips(other) or not is_free(other) }
-    }
-
-    next += 1
+  while last < highest {
+    above = "{prefix}-{last + 1}"
+    if is_free(above) { break }
+    last += @by_first.swap_remove(above) else 1
   }
 
-  proof width_is_below_power(next - 1, digits.size)
-  prove if next > first { width(next - 1) == width(first) } by { width_grows(first, next - 1) }
-  if next > first { @runs[first_slug] = next - first }
+  if first == last { return }
+  @by_first["{prefix}-{first}"] = last - first + 1
+  @by_last[(prefix, last)] = last - first + 1
 }
 
 // Whether a slug could have been issued in place of a stem, under some limit. The limit may have

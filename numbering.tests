@@ -8,11 +8,31 @@ fn numbering_of(taken: Set<Text>) -> Numbering {
   numbering
 }
 
-test "a run covers the taken numbers at the start of its series, in whatever order they came" {
+test "runs cover the taken numbers of each series, in whatever order they came" {
   taken = Set.of(range_of(2, 150).reversed().filter(n => n != 120).map(n => "news-{n}"))
   numbering = numbering_of(taken)
-  expect numbering.runs == Map.of_pairs([("news-2", 8), ("news-10", 90), ("news-100", 20)])
+  expect numbering.by_first
+    == Map.of_pairs([("news-2", 8), ("news-10", 90), ("news-100", 20), ("news-121", 29)])
+  expect numbering.by_last == Map.of_pairs([
+    (("news", 9), 8),
+    (("news", 99), 90),
+    (("news", 119), 20),
+    (("news", 149), 29),
+  ])
   expect numbering.lowest_free("news", 60, slug => not taken.has(slug)) == "news-120"
+}
+
+test "filling a gap joins the runs on both sides, without asking about the slugs inside them" {
+  gap = each(100, 101, 500, 998, 999)
+  var numbering =
+    numbering_of(Set.of(range_of(100, 1000).filter(n => n != gap).map(n => "news-{n}")))
+  numbering.record("news-{gap}", slug => {
+    if slug != "news-{gap - 1}" and slug != "news-{gap + 1}" { panic("it isn't beside the gap") }
+    false
+  })
+
+  expect numbering.by_first == Map.of_pairs([("news-100", 900)])
+  expect numbering.by_last == Map.of_pairs([(("news", 999), 900)])
 }
 
 fn range_of(first: Int, end: Int) -> List<Int> { List.filled_by(end - first, i => first + i) }
