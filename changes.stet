@@ -120,7 +120,7 @@ fn Registry.fault_of(self, change: Change<Owner>, pending: Pending<Owner>) -> Fa
   if is_repeated { :bad_slug(:repeated_stem) } else { none }
 }
 
-// Every edit of a registry goes through here.
+// Every request and change edits the registry through here.
 fn Registry.commit(edit self, change: Change<Owner>) {
   proved require change.number == @revision + 1 and @admits(change)
 

@@ -40,35 +40,39 @@ pub fn Rules.new(
   // A word's other spellings are reserved too, and nothing else is.
   claim if succeeds {
     every slug: Text {
-      result.is_reserved(slug)
-        == any word in reserved { is_spelling_of(slug, word, result.speller) }
+      result.is_reserved(slug) == any word in reserved { result.is_spelling_of(slug, word) }
     }
   }
 
-  speller = Speller.new(transliterations, unknown)
-  var words = Set<Text>()
+  var rules = Rules { max_length, reserved: Set(), speller: Speller.new(transliterations, unknown) }
   for at, word in reserved {
     invariant every slug: Text {
-      words.has(slug) == any done in reserved[..at] { is_spelling_of(slug, done, speller) }
+      rules.is_reserved(slug) == any done in reserved[..at] { rules.is_spelling_of(slug, done) }
     }
 
-    // The table may respell a word that other titles can still produce, so both forms are kept.
-    words.add(word)
-    words.add(word.lower_ascii())
-
-    // If a word can't be spelled, then a title that says it is refused anyway.
-    spelled = speller.spell(word) catch Unspellable(_) { continue }
-    words.add(spelled)
+    rules.reserved.extend(rules.spellings_of(word))
   }
 
-  Rules { max_length, reserved: words, speller }
+  rules
 }
 
-spec fn is_spelling_of(slug: Str, word: Str, speller: Speller) -> Bool {
+// Returns the slugs that a word reserves.
+internal fn Rules.spellings_of(self, word: Str) -> List<Text> {
+  // The table may respell a word that other titles can still produce, so both forms are kept.
+  written: List<Text> = [word, word.lower_ascii()]
+
+  // If a word can't be spelled, then a title that says it is refused anyway.
+  spelled = @speller.spell(word) catch Unspellable(_) { return written }
+  written + [spelled]
+}
+
+internal spec fn Rules.is_spelling_of(self, slug: Str, word: Str) -> Bool {
   slug == word
     or slug == word.lower_ascii()
-    or (speller.spell(word) returns spelled and slug == spelled)
+    or (@speller.spell(word) returns spelled and slug == spelled)
 }
+
+internal fn Rules.reserve_slug(edit self, slug: Str) { @reserved.add(slug) }
 
 pub fn Rules.is_reserved(self, slug: Str) -> Bool { @reserved.has(slug) }
 

@@ -1,0 +1,112 @@
+import slugs { AlreadyIssued, Change, ChangeError, Registry, Rules }
+import ./site { change_for }
+
+fn starting_rules() -> Rules {
+  Rules.new(20, reserved: ["admin"], transliterations: [("ü", "ue")])
+}
+
+fn new_pages() -> Registry<Int> { Registry<Int>.new(starting_rules()) }
+
+test "a title with a reserved stem gets the lowest free number" {
+  var pages = new_pages()
+  pages.reserve("shop")
+  expect pages.revision == 0
+  expect pages.assign(1, "Shop") == "shop-2"
+  expect pages.assign(2, "Shop") == "shop-3"
+  expect pages.assign(3, "Shop Guide") == "shop-guide"
+  expect pages.resolve("shop") is none
+}
+
+test "a word is reserved as a title that says it would be spelled" {
+  var pages = new_pages()
+  pages.reserve("Über Uns")
+  expect pages.assign(1, "über uns") == "ueber-uns-2"
+  expect pages.assign(2, "Uber uns") == "uber-uns"
+  expect pages.assign(3, "Admin") == "admin-2"
+}
+
+test "numbering passes over a reserved word" {
+  var pages = new_pages()
+  expect pages.assign(1, "News") == "news"
+  expect pages.assign(2, "News") == "news-2"
+  pages.reserve("news-3")
+  expect pages.revision == 2
+  expect pages.assign(3, "News") == "news-4"
+}
+
+test "a change is refused if its slug has been reserved since it was proposed" {
+  var pages = new_pages()
+  change = change_for(pages, 1, "Jobs")
+  expect change == Change { number: 1, owner: 1, slug: "jobs" }
+  pages.reserve("JOBS")
+  expect pages.apply(change) fails ChangeError { number: 1, fault: :bad_slug(:reserved) }
+  expect pages.catch_up([change]) fails ChangeError { number: 1, fault: :bad_slug(:reserved) }
+  expect pages.revision == 0
+  expect change_for(pages, 1, "Jobs")
+    == Change { number: 1, owner: 1, slug: "jobs-2", in_place_of: "jobs" }
+}
+
+test "a word that's already reserved, or can't be a slug, is harmless" {
+  var pages = new_pages()
+  for word in ["ADMIN", "東京", "!!!", "Frequently Asked Questions", ""] { pages.reserve(word) }
+  expect pages.assign(1, "Admin") == "admin-2"
+  expect pages.assign(2, "Frequently Asked Questions") == "frequently-asked-que"
+
+  // They still are once those titles have slugs.
+  for word in ["Admin", "Frequently Asked Questions"] { pages.reserve(word) }
+  expect pages.assign(1, "Admin") == "admin-2"
+}
+
+test "the word is in the rules, and not in a checkpoint" {
+  var pages = new_pages()
+  pages.reserve("shop")
+  expect pages.checkpoint() == new_pages().checkpoint()
+  for at, title in ["Shop", "Shop", "Shop Guide"] { _ = pages.assign(at + 1, title) }
+
+  var same = Registry<Int>.restore_checkpoint(pages.rules, pages.checkpoint())
+  expect same.revision == 3
+  expect same.assign(4, "Shop") == "shop-4"
+
+  var forgetful = Registry<Int>.restore_checkpoint(starting_rules(), pages.checkpoint())
+  expect forgetful.assign(4, "Shop") == "shop"
+}
+
+test "a word isn't reserved in another registry that started with the same rules" {
+  rules = starting_rules()
+  var first = Registry<Int>.new(rules), second = Registry<Int>.new(rules)
+  first.reserve("shop")
+  expect first.rules.is_reserved("shop") and not rules.is_reserved("shop")
+  expect second.assign(1, "Shop") == "shop"
+}
+
+test "a word that's someone's slug is refused, even if that's a redirect or numbered" {
+  var pages = new_pages()
+  for (owner, title) in [(1, "Shop"), (2, "Shop"), (1, "Über uns")] {
+    _ = pages.assign(owner, title)
+  }
+
+  before = pages.checkpoint()
+  (word, issued) = each(("SHOP", "shop"), ("Shop 2", "shop-2"), ("Über Uns!", "ueber-uns"))
+  expect pages.reserve(word) fails AlreadyIssued { slug } and slug == issued
+  expect not pages.rules.is_reserved(word) and not pages.rules.is_reserved(issued)
+  expect Registry<Int>.restore_checkpoint(pages.rules, pages.checkpoint()).checkpoint() == before
+}
+
+test "if one of a word's spellings has been issued, the other stays free" {
+  var pages = Registry<Int>.new(Rules.new(20, transliterations: [("w", "v"), ("ш", "w")]))
+  (title, issued, other) = each(("www", "vvv", "www"), ("шшш", "www", "vvv"))
+  expect pages.assign(1, title) == issued
+  expect pages.reserve("WWW") fails AlreadyIssued { slug } and slug == issued
+  expect not pages.rules.is_reserved(other)
+}
+
+test "reserving the last number that fits leaves none" {
+  var pages = Registry<Int>.new(Rules.new(3))
+  for owner in 1..=8 { _ = pages.assign(owner, "A") }
+  pages.reserve("a-9")
+  expect pages.assign(9, "A") fails :no_free_slug
+}
+
+test "a refusal names the slug" {
+  expect "{AlreadyIssued { slug: "shop" }}" == "the slug \"shop\" has already been issued"
+}
