@@ -1,5 +1,5 @@
 // Compares the registry with a slow, plain model, which calls none of the package's code.
-import slugs { ChangeError, Checkpoint, Defect, Registry, RestoreError, Rules }
+import slugs { AlreadyIssued, ChangeError, Checkpoint, Defect, Registry, RestoreError, Rules }
 
 type Owner = Int where 0 <= it <= 3
 type Limit = Int where 1 <= it <= 9
@@ -49,7 +49,7 @@ data Settings { limit: Limit, reserved: List<Word>, entry: Entry }
 type Change = reserve(Word) | release(Word) | release_all | limit(Limit) | entry(Entry) | nothing
 
 // A crowd is a dozen new owners with one title, which takes the numbers to two digits.
-type Step = assign(Owner, Title) | crowd(Title) | restart(Change, Bool)
+type Step = assign(Owner, Title) | crowd(Title) | reserve_now(Word) | restart(Change, Bool)
 
 data Grant { owner: Int, stem: Text, slug: Text }
 
@@ -154,6 +154,18 @@ fn assign_in_all(
   }
 }
 
+fn reserve_in_all(edit registry: Registry<Int>, edit site: Site, edit model: Model, word: Word) {
+  as_title = word.text.upper_ascii().replace("-", " ")
+  if model.owner_of(word.text) is none {
+    registry.reserve(word.text)
+    site.registry.reserve(as_title)
+    model.settings.reserved.push(word)
+  } else {
+    expect registry.reserve(word.text) fails AlreadyIssued { slug } and slug == word.text
+    expect site.registry.reserve(as_title) fails AlreadyIssued { slug } and slug == word.text
+  }
+}
+
 // If the new rules are refused, the old ones stay.
 fn restart_all(
   edit registry: Registry<Int>,
@@ -215,6 +227,7 @@ fn expect_agreement(settings: Settings, steps: [Step]) {
       :crowd(title) => for member in 0..12 {
         assign_in_all(edit registry, edit site, edit model, 100 * (at + 1) + member, title.text)
       }
+      :reserve_now(word) => reserve_in_all(edit registry, edit site, edit model, word)
       :restart(change, is_reversed) =>
         restart_all(edit registry, edit site, edit model, change, is_reversed)
     }
@@ -233,12 +246,12 @@ fn expect_agreement(settings: Settings, steps: [Step]) {
   }
 }
 
-test "the registry agrees with a log of its grants" (limit: Limit, steps: [Step; 12]) {
+test "the registry agrees with a log of its grants" (limit: Limit, steps: [Step; 16]) {
   reserved: List<Word> = [:new, :a_4, :ab_9, :a_12]
   expect_agreement(Settings { limit, reserved, entry: :missing }, steps)
 }
 
-test "it agrees whatever rules it starts with" (settings: Settings, steps: [Step; 12]) {
+test "it agrees whatever rules it starts with" (settings: Settings, steps: [Step; 16]) {
   expect_agreement(settings, steps)
 }
 
@@ -261,4 +274,17 @@ test "it agrees in every short history with one change of reserved words" {
       }
     }
   }
+}
+
+test "it agrees when words are reserved among numbers that are taken" {
+  settings = Settings { limit: each(4, 9), reserved: [:a_4], entry: :missing }
+  expect_agreement(settings, [
+    :assign(0, each(Title.a_3, Title.a_11)),
+    :reserve_now(each(Word.all)),
+    :assign(1, :a),
+    :reserve_now(each(Word.all)),
+    :crowd(:a),
+    :restart(:nothing, true),
+    :assign(2, :a),
+  ])
 }

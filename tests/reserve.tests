@@ -1,4 +1,4 @@
-import slugs { AlreadyIssued, Change, ChangeError, Registry, Rules }
+import slugs { AlreadyIssued, Change, ChangeError, Registry, Rules, Unknown }
 import ./site { change_for }
 
 fn starting_rules() -> Rules {
@@ -109,4 +109,35 @@ test "reserving the last number that fits leaves none" {
 
 test "a refusal names the slug" {
   expect "{AlreadyIssued { slug: "shop" }}" == "the slug \"shop\" has already been issued"
+}
+
+// The table below respells some of these, and drops or can't spell others.
+table Piece | text: Str {
+  w         | "w"
+  upper_w   | "W"
+  sha       | "ш"
+  umlaut    | "Ü"
+  dropped   | "x"
+  unknown   | "東"
+  space     | " "
+  two       | "-2"
+  three     | "-3"
+}
+
+test "reserving words is the same as listing them" (
+  pieces: [(Piece, Piece?); 4],
+  is_skipping: Bool,
+) {
+  words = pieces.map(((first, second)) => "{first.text}{second?.text else ""}")
+  entries: List<(Str, Str)> = [("w", "v"), ("ш", "w"), ("ü", "ue"), ("x", ""), ("2", "3")]
+  unknown: Unknown = if is_skipping { :skip } else { :refuse }
+  var listed = Registry<Int>.new(Rules.new(4, words.map(word => word[..]), entries, unknown))
+  var running = Registry<Int>.new(Rules.new(4, [words[0]], entries, unknown))
+  for word in words[1..] { running.reserve(word) }
+
+  titles = words + ["ш", "шш", "v", "ue"]
+  for owner, title in titles + titles + titles {
+    expect (running.assign(owner, title) catch e { "{e}" })
+      == (listed.assign(owner, title) catch e { "{e}" })
+  }
 }
