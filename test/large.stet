@@ -1,6 +1,6 @@
 // Runs the histories that would make a simpler registry slow, at full size, and prints their times.
 import json
-import slugs { Change, ChangeError, Checkpoint, Registry, Row, Rules }
+import slugs { AlreadyIssued, Change, ChangeError, Checkpoint, Registry, Row, Rules }
 
 const count = 1_000_000
 
@@ -63,6 +63,39 @@ fn time_changes(rules: Rules) {
   })
 }
 
+fn time_reserving(rules: Rules) {
+  var pages = Registry<Int>.new(rules)
+  _ = pages.assign(1, "Untitled")
+  for number in 2..=count {
+    if number != 100_000 { _ = pages.assign(number, "Untitled {number}") }
+  }
+
+  timed("reserve the last free number below 900,000 taken ones", () => {
+    pages.reserve("untitled-100000")
+    pages.propose(0, "Untitled").slug == "untitled-{count + 1}"
+  })
+
+  // If a call went through those numbers, or copied the slugs or the words, these would take hours.
+  timed("reserve it again and propose, 100,000 times", () => {
+    for _ in 0..100_000 {
+      pages.reserve("Untitled 100000")
+      if pages.propose(0, "Untitled").slug != "untitled-{count + 1}" { return false }
+    }
+
+    true
+  })
+
+  timed("reserve 100,000 more, each after a refused one", () => {
+    var refusals = 0
+    for number in count + 1..=count + 100_000 {
+      pages.reserve("Untitled") catch AlreadyIssued(_) { refusals += 1 }
+      pages.reserve("Untitled {number}")
+    }
+
+    refusals == 100_000 and pages.assign(0, "Untitled") == "untitled-{count + 100_001}"
+  })
+}
+
 fn main() {
   rules = Rules.new(60, transliterations: [("ß", "ss")])
   var pages = Registry<Int>.new(rules)
@@ -102,6 +135,7 @@ fn main() {
   })
 
   time_changes(rules)
+  time_reserving(rules)
   timed("a title of 10 MB", () => rules.stem("Éß ".repeat(2_000_000)) == "ess-".repeat(14) + "ess")
   timed("a million accents on one letter", () => {
     rules.stem("e" + "\u{301}\u{323}".repeat(count / 2)) == "e"
