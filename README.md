@@ -35,6 +35,8 @@ That example saves everything at once. A site should [save one change at a time]
 | `propose(owner, title)` | Returns the `slug` that `assign` would, or fails as it would, and changes nothing. With it comes a `change`, unless the slug is already the owner's current one. |
 | `apply(change)` | Does what the change's request would have done, or fails with a `ChangeError`. |
 | `catch_up(changes)` | Applies a list in any order, all or none, or fails with a `ChangeError`. Copies count once, and changes that were applied before are passed over. |
+| `reserve(word)` | Adds a word to the registry's rules, as if it had been in their list from the start. Fails with `AlreadyIssued` if it's someone's slug. |
+| `rules` | The registry's rules, with the words that it has reserved. |
 | `checkpoint()` | Returns a `Checkpoint`, which has the `revision`, the `rows` and their `row_count`, to save as JSON or bytes. |
 | `Registry<Owner>.restore_checkpoint(rules, checkpoint)` | Rebuilds a registry at that revision. Fails as `restore` does, or with `WrongRowCount` if a row has gone missing. |
 | `snapshot()` | Returns a plain `Row` for each slug, to save as JSON, as bytes or in a table. |
@@ -46,22 +48,26 @@ A registry is a value in memory, and saving it is up to you. Save a new slug bef
 A `Change` has a `number`, which is the revision that it leads to, an `owner`, a `slug` and an optional `in_place_of`. Save all four, as JSON, as bytes or as one row of a table. Here `db` is your database, and demo/database.stet stands in for one.
 
 ```stet
-fn start_up(db: Database) -> Registry<Int> {
+fn start_up(db: Database, rules: Rules) -> Registry<Int> {
   var articles = match db.load_checkpoint() {
-    some(checkpoint) => Registry<Int>.restore_checkpoint(site_rules(), checkpoint)
-    none => Registry<Int>.new(site_rules())
+    some(checkpoint) => Registry<Int>.restore_checkpoint(rules, checkpoint)
+    none => Registry<Int>.new(rules)
   }
 
   articles.catch_up(db.changes_after(articles.revision))
   articles
 }
 
+fn refresh(edit articles: Registry<Int>, db: Database) {
+  articles.catch_up(db.changes_after(articles.revision)) catch ChangeError { fault: :missing, .. } {
+    articles = start_up(db, articles.rules)
+  }
+}
+
 // Returns the article's slug, once it's safe to publish.
 fn save_title(edit articles: Registry<Int>, edit db: Database, id: Int, title: Str) -> Text {
   loop {
-    newer = db.changes_after(articles.revision)
-    articles.catch_up(newer) catch ChangeError { fault: :missing, .. } { articles = start_up(db) }
-
+    refresh(edit articles, db)
     proposal = articles.propose(id, title)
     change = proposal.change else return proposal.slug
     db.save(change) catch :number_taken { continue }
@@ -78,7 +84,7 @@ fn save_title(edit articles: Registry<Int>, edit db: Database, id: Int, title: S
 
 **Losing the newest changes can't be noticed.** What's left is a whole history, only shorter, so their slugs could go to someone else. A change has to be safely stored before its slug is published.
 
-`assign` uses up a number without giving you its change, so a site that saves changes shouldn't call it. To move over from a snapshot, `restore` it and save a checkpoint before the first change. To change the rules, restore a checkpoint under the new ones, since a snapshot would start the numbers again.
+`assign` uses up a number without giving you its change, so a site that saves changes shouldn't call it. To move over from a snapshot, `restore` it and save a checkpoint before the first change. To change the rules, other than by reserving a word, restore a checkpoint under the new ones, since a snapshot would start the numbers again.
 
 A `ChangeError` has a `number` and a `fault`. Titles aren't spelled again, so changes replay under any rules that allow their slugs.
 
@@ -91,6 +97,19 @@ A `ChangeError` has a `number` and a `fault`. Titles aren't spelled again, so ch
 | `:someone_elses` | has a slug that belongs to another owner. |
 | `:other_stem` | has a slug that its owner already has, with a different `in_place_of`. |
 | `:bad_slug(defect)` | has a slug that's `:malformed`, `:too_long` or `:reserved`, that doesn't fit its `in_place_of` (`:wrong_stem`), or that's for a stem which its owner already has a slug for (`:repeated_stem`). |
+
+## Reserving a word while the site runs
+```stet
+refresh(edit articles, db)  // Another server may have issued the word.
+articles.reserve("shop")
+Console.print(save_title(edit articles, edit db, 8, "Shop"))  // shop-2
+```
+The word is read just as those in `Rules.new` are. One that's already reserved, or could never be a slug, is harmless. A change with that slug is refused from then on, even if it was proposed earlier, so don't reserve between saving a change and applying it. There's no call to release a word.
+
+- **Each server has to reserve the word.** It isn't saved in changes, checkpoints or snapshots, and the revision doesn't move.
+- **The word belongs in the site's list for the next start.** Add it once every server has accepted it. A server that rebuilds its registry as it runs should pass `articles.rules`, as `refresh` does, and not the rules that it started with.
+- **A word that's already a slug can't be reserved,** even if it's only a redirect, since that slug has to go on leading to its owner. `reserve` fails with `AlreadyIssued`, which names the `slug`, and changes nothing.
+- **Pause publishing until every server has the word.** One that doesn't have it yet can still issue it. The others then refuse that change, as `:bad_slug(:reserved)`, and can't catch up until they start again without the word.
 
 ## How a title is spelled
 A slug is words of `a` to `z` and `0` to `9`, joined by single hyphens.

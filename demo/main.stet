@@ -1,9 +1,9 @@
 // A program that uses the package: a publishing site that gives its articles addresses.
-import slugs { ChangeError, Refusal, Registry, Rules }
+import slugs { AlreadyIssued, ChangeError, Refusal, Registry, Rules }
 import ./database { ArticleId, Database, SaveError }
 
-fn site_rules() -> Rules {
-  Rules.new(max_length: 24, reserved: ["admin", "new", "search"], transliterations: [
+fn site_rules(reserved: [Str] = ["admin", "new", "search"]) -> Rules {
+  Rules.new(max_length: 24, reserved: reserved, transliterations: [
     ("ß", "ss"),
     ("ü", "ue"),
     ("&", " and "),
@@ -11,14 +11,22 @@ fn site_rules() -> Rules {
 }
 
 // If the newest changes had been lost, nothing here could notice.
-fn start_up(db: Database) -> Registry<ArticleId> {
+fn start_up(db: Database, rules: Rules) -> Registry<ArticleId> {
   var articles = match db.load_checkpoint() {
-    some(checkpoint) => Registry<ArticleId>.restore_checkpoint(site_rules(), checkpoint)
-    none => Registry<ArticleId>.new(site_rules())
+    some(checkpoint) => Registry<ArticleId>.restore_checkpoint(rules, checkpoint)
+    none => Registry<ArticleId>.new(rules)
   }
 
   articles.catch_up(db.changes_after(articles.revision))
   articles
+}
+
+// A gap means that this server is so far behind that it needs the checkpoint. It keeps its own
+// rules, which have the words that were reserved since it started.
+fn refresh(edit articles: Registry<ArticleId>, db: Database) {
+  articles.catch_up(db.changes_after(articles.revision)) catch ChangeError { fault: :missing, .. } {
+    articles = start_up(db, articles.rules)
+  }
 }
 
 // Returns the article's slug, once it's safe to publish. If the save fails, the registry hasn't
@@ -30,10 +38,7 @@ fn save_title(
   title: Str,
 ) -> Text {
   loop {
-    // A gap means that this server is so far behind that it needs the checkpoint.
-    newer = db.changes_after(articles.revision)
-    articles.catch_up(newer) catch ChangeError { fault: :missing, .. } { articles = start_up(db) }
-
+    refresh(edit articles, db)
     proposal = articles.propose(id, title)
     change = proposal.change else return proposal.slug
     db.save(change) catch :number_taken {
@@ -58,6 +63,16 @@ fn publish(edit articles: Registry<ArticleId>, edit db: Database, id: ArticleId,
   Console.print("article {id} is \"{title}\", at /{slug}")
 }
 
+// It catches up first, since another server may have issued the word.
+fn add_section(edit articles: Registry<ArticleId>, db: Database, word: Str) {
+  refresh(edit articles, db)
+  articles.reserve(word) catch AlreadyIssued(e) {
+    return Console.print("/{word} can't be reserved: {e}")
+  }
+
+  Console.print("/{word} is reserved")
+}
+
 fn visit(articles: Registry<ArticleId>, slug: Str) {
   response = match articles.resolve(slug) {
     some(target) if target.is_redirect => "redirect to /{target.current}"
@@ -70,7 +85,8 @@ fn visit(articles: Registry<ArticleId>, slug: Str) {
 
 fn main() {
   var db = Database {}
-  var first = start_up(db), second = start_up(db), idle = start_up(db)
+  rules = site_rules()
+  var first = start_up(db, rules), second = start_up(db, rules), idle = start_up(db, rules)
   Console.print("preview: /{first.propose(1, "Café Opening Hours").slug}")
   publish(edit first, edit db, 1, "Café Opening Hours")
   publish(edit first, edit db, 1, "Grüße & Hours")
@@ -94,9 +110,18 @@ fn main() {
   db.save_checkpoint(second.checkpoint())
   publish(edit idle, edit db, 7, "News")
 
-  // A restart, from the checkpoint and the change since.
-  first = start_up(db)
+  // A new section, which each server has to reserve, and one that's too late.
+  add_section(edit first, db, "shop")
+  add_section(edit second, db, "shop")
+  add_section(edit idle, db, "shop")
+  publish(edit second, edit db, 8, "Shop")
+  add_section(edit first, db, "news")
+
+  // A restart, from the checkpoint and the changes since. Neither has the new word, so it has
+  // joined the site's list.
+  first = start_up(db, site_rules(["admin", "new", "search", "shop"]))
   Console.print("restarted at revision {first.revision}")
   publish(edit first, edit db, 1, "Café Opening Hours")
+  publish(edit first, edit db, 9, "Shop")
   for slug in ["cafe-opening-hours", "gruesse-and-hours", "admin"] { visit(first, slug) }
 }

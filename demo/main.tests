@@ -1,6 +1,6 @@
 import system { FakeLog, FakeStdout }
 
-test "the site's addresses survive renames, a failed save, a lost race and a restart" {
+test "addresses survive renames, a failed save, a lost race, a new section and a restart" {
   var stdout = FakeStdout.new()
   code = with Console = edit stdout, Log = FakeLog.new() { main() }
   expect code == 0
@@ -18,8 +18,14 @@ test "the site's addresses survive renames, a failed save, a lost race and a res
     article 6 is "News", at /news-2
     GET /news: article 5
     article 7 is "News", at /news-3
-    restarted at revision 7
+    /shop is reserved
+    /shop is reserved
+    /shop is reserved
+    article 8 is "Shop", at /shop-2
+    /news can't be reserved: the slug "news" has already been issued
+    restarted at revision 8
     article 1 is "Café Opening Hours", at /cafe-opening-hours
+    article 9 is "Shop", at /shop-3
     GET /cafe-opening-hours: article 1
     GET /gruesse-and-hours: redirect to /cafe-opening-hours
     GET /admin: not found
@@ -28,9 +34,27 @@ test "the site's addresses survive renames, a failed save, a lost race and a res
 }
 
 test "a slow server can't save a number that was thrown away" {
-  var db = Database {}, articles = start_up(db)
+  var db = Database {}, articles = start_up(db, site_rules())
   stale = articles.propose(9, "News").change else panic("the owner is new")
   for id in 1..=2 { _ = save_title(edit articles, edit db, id, "News") }
   db.save_checkpoint(articles.checkpoint())
   expect db.save(stale) fails :number_taken
+}
+
+test "a server that falls behind a checkpoint keeps the words that it has reserved" {
+  var db = Database {}, busy = start_up(db, site_rules()), idle = start_up(db, site_rules())
+  busy.reserve("shop")
+  idle.reserve("shop")
+  for id in 1..=2 { _ = save_title(edit busy, edit db, id, "News") }
+  db.save_checkpoint(busy.checkpoint())
+  expect save_title(edit idle, edit db, 3, "Shop") == "shop-2"
+}
+
+test "a server has to start again without a word that another has issued meanwhile" {
+  var db = Database {}, early = start_up(db, site_rules()), late = start_up(db, site_rules())
+  early.reserve("shop")
+  expect save_title(edit late, edit db, 1, "Shop") == "shop"
+  expect late.reserve("shop") fails AlreadyIssued { slug: "shop" }
+  expect refresh(edit early, db) fails ChangeError { number: 1, fault: :bad_slug(:reserved) }
+  expect start_up(db, site_rules()).owner_of("shop") == 1
 }
