@@ -48,7 +48,7 @@ A registry is a value in memory, and saving it is up to you. Save a new slug bef
 A `Change` has a `number`, which is the revision that it leads to, an `owner`, a `slug` and an optional `in_place_of`. Save all four, as JSON, as bytes or as one row of a table. Here `db` is your database, and demo/database.stet stands in for one.
 
 ```stet
-fn start_up(db: Database, rules: Rules) -> Registry<Int> {
+fn start_up(db: Database, take rules: Rules) -> Registry<Int> {
   var articles = match db.load_checkpoint() {
     some(checkpoint) => Registry<Int>.restore_checkpoint(rules, checkpoint)
     none => Registry<Int>.new(rules)
@@ -60,7 +60,7 @@ fn start_up(db: Database, rules: Rules) -> Registry<Int> {
 
 fn refresh(edit articles: Registry<Int>, db: Database) {
   articles.catch_up(db.changes_after(articles.revision)) catch ChangeError { fault: :missing, .. } {
-    articles = start_up(db, articles.rules)
+    articles = start_up(db, copy articles.rules)
   }
 }
 

@@ -11,7 +11,7 @@ fn site_rules(reserved: [Str] = ["admin", "new", "search"]) -> Rules {
 }
 
 // If the newest changes had been lost, nothing here could notice.
-fn start_up(db: Database, rules: Rules) -> Registry<ArticleId> {
+fn start_up(db: Database, take rules: Rules) -> Registry<ArticleId> {
   var articles = match db.load_checkpoint() {
     some(checkpoint) => Registry<ArticleId>.restore_checkpoint(rules, checkpoint)
     none => Registry<ArticleId>.new(rules)
@@ -25,7 +25,7 @@ fn start_up(db: Database, rules: Rules) -> Registry<ArticleId> {
 // rules, which have the words that were reserved since it started.
 fn refresh(edit articles: Registry<ArticleId>, db: Database) {
   articles.catch_up(db.changes_after(articles.revision)) catch ChangeError { fault: :missing, .. } {
-    articles = start_up(db, articles.rules)
+    articles = start_up(db, copy articles.rules)
   }
 }
 
