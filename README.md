@@ -122,7 +122,7 @@ A slug is words of `a` to `z` and `0` to `9`, joined by single hyphens.
 The words are cut at the limit, which gives the *stem*. If that's reserved or someone else's, it gets the lowest free number from 2 up, and is shortened to make room. With a limit of 4, "News" gives `news`, `ne-2` and so on to `n-99`, and is then refused.
 
 ## What's proved
-These hold for any run of requests and changes, however stale or damaged the changes are. They're checked for owners that are Ints. What one call does is also checked for a Text, a record and a tuple.
+These hold for any run of requests, changes and words to reserve, however stale or damaged the changes are. They're checked for owners that are Ints. What one call does is also checked for a Text, a record and a tuple.
 - Every issued slug resolves to its original owner and that owner's current slug, which is never itself a redirect. No slug passes to someone else.
 - An issued slug has the shape above, so it's never empty and needs no escaping in an address. It's within the limit, and isn't reserved.
 - A reserved word is reserved as you wrote it, with A to Z in lower case, and as a title that says it would be spelled. Nothing else is reserved.
@@ -141,7 +141,10 @@ These hold for any run of requests and changes, however stale or damaged the cha
 - A refused change or list changes nothing. No change alters the slug that an owner returns to.
 - Under the same rules, a registry that's new or restored from any checkpoint, and is given the changes since in one list, holds the same as the one that made them. The list may be in any order, with copies and older changes. Both then resolve every slug alike, and give the same slug or refusal to every later request.
 - `restore_checkpoint` accepts a checkpoint exactly when `restore` would accept its rows and they match its count. So one that has lost a row is refused.
-- `assign`, `propose` and `catch_up` always end, and no index or sum in the package goes out of range.
+- `reserve` accepts a word exactly when none of the slugs that it would reserve has been issued. A refused word changes nothing.
+- Reserving leaves the limit, the spelling of titles, the other reserved words, the revision and every slug as they were. A checkpoint can still be restored under the registry's rules.
+- A registry that has reserved a word is as good as one that's restored from its checkpoint with that word in the list. Both reserve and resolve every slug alike, accept the same changes and lists, and give the same slug or refusal to every later request.
+- `assign`, `propose`, `catch_up` and `reserve` always end, and no index or sum in the package goes out of range.
 
 The proofs start from a title's words, and end at the rows and changes. They say that the stem is those words cut at the limit, but not which words they are. Nor do they say that accepted rows and changes are the ones that you saved. One that's altered to another that could be true isn't noticed, and nor is a checkpoint's altered revision, or a row that's lost from a snapshot.
 
@@ -149,9 +152,10 @@ Three things are checked at run time. Passing a limit below 1 panics, so test on
 
 ## What's only tested
 - Which words a title is spelled as, which titles can't be spelled, and which tables are refused. tests/spelling_model.tests compares spelling with a plain model, and spelling.tests tries Unicode's letters, accents and numerals.
-- That a whole run of requests gets the right answers across restores, checkpoints and replays, while the reserved words, the limit and the table change. tests/model.tests compares this with a plain model.
+- That a whole run of requests gets the right answers across restores, checkpoints, replays and calls of `reserve`, while the reserved words, the limit and the table change. tests/model.tests compares this with a plain model.
 - Owners that are variants, lists or optionals.
 - Writing rows, changes and checkpoints as JSON or bytes, the order of a snapshot's rows, and which defect a bad row is refused for.
 - Which fault a bad change or list is refused for, and which number it names. tests/catch_up_model.tests compares these with a plain model.
+- Which slug an `AlreadyIssued` names.
 - That renaming between old titles doesn't make the registry grow.
-- Speed. In test/large.stet, a million owners with the same title take a second or two, and so do a million renames of one owner, a million proposed and applied changes, and catching up on those. With a million slugs, a proposal, a change or a short list takes a few microseconds, even if it's refused. That's an average: now and then an accepted change pays for earlier ones, when a table grows or it fills the last gap below a long run of numbers. Filling one below 900,000 took 0.2 s, once.
+- Speed. In test/large.stet, a million owners with the same title take a second or two, and so do a million renames of one owner, a million proposed and applied changes, and catching up on those. With a million slugs, a proposal, a change, a short list or a word to reserve takes a few microseconds, even if it's refused, or fills the last gap below a long run of numbers. That's an average: now and then a call pays for earlier ones, when a table grows.

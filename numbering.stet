@@ -111,30 +111,86 @@ pub fn Numbering.record(edit self, slug: Str, is_free: pure fn(Str) -> Bool) {
     if @skips(other) { (old self).skips(other) or not is_free(other) }
   }
 
-  (prefix, some(digits)) = slug.cut_last('-') else return
-  if not (1 <= digits.size <= max_digits) { return }
-  number = digits.bytes.parse_digits(10) else return
-  lowest = max(10.pow(digits.size - 1), first_number)
-  highest = 10.pow(digits.size) - 1
-  if number < lowest { return }
+  Position { prefix, number, lowest, highest } = position_of(slug) else return
 
   // Each loop takes one step, apart from those over words that were reserved from the start.
   var first = number, last = number
   while first > lowest {
+    invariant lowest <= first <= number
+    invariant every key, length in @by_last { (old @by_last).get(key) == length }
+    invariant every other: Text {
+      if is_in_run(other, prefix, first, last - first + 1) {
+        (old self).skips(other) or not is_free(other)
+      }
+    }
+
+    decreases first
+
     length = @by_last.swap_remove((prefix, first - 1))
     if length is none and is_free("{prefix}-{first - 1}") { break }
     first -= length else 1
   }
 
   while last < highest {
+    invariant number <= last <= highest
+    invariant every key, length in @by_first { (old @by_first).get(key) == length }
+    invariant every other: Text {
+      if is_in_run(other, prefix, first, last - first + 1) {
+        (old self).skips(other) or not is_free(other)
+      }
+    }
+
+    decreases highest - last
+
     above = "{prefix}-{last + 1}"
+    proof joined_reads_back(prefix, last + 1)
+    prove above == joined(prefix, last + 1)
     if is_free(above) { break }
     last += @by_first.swap_remove(above) else 1
   }
 
   if first == last { return }
-  @by_first["{prefix}-{first}"] = last - first + 1
+  first_slug = "{prefix}-{first}"
+  proof joined_reads_back(prefix, first)
+  prove first_slug == joined(prefix, first)
+  @by_first[first_slug] = last - first + 1
   @by_last[(prefix, last)] = last - first + 1
+}
+
+// A slug's prefix and number, and the lowest and highest numbers of its series.
+data Position { prefix: Str, number: Int, lowest: Int, highest: Int }
+
+// Returns none if the slug isn't in a series, as news-1 and news-02 aren't.
+fn position_of(slug: Str) -> Position? {
+  claim if result is some(Position { prefix, number, lowest, highest }) {
+    slug == joined(prefix, number)
+      and first_number <= lowest <= number <= highest <= max_number
+      and every other: Int {
+        if other >= first_number {
+          (width(other) == width(number)) == (lowest <= other <= highest)
+        }
+      }
+  }
+
+  (prefix, some(digits)) = slug.cut_last('-') else return none
+  if not (1 <= digits.size <= max_digits) or digits[0] == '0' { return none }
+  number = try digits.bytes.parse_digits(10)
+  if number < first_number { return none }
+
+  lowest = max(10.pow(digits.size - 1), first_number)
+  highest = 10.pow(digits.size) - 1
+  proof one_decimal(digits)
+  prove width(number) == digits.size
+  prove every other: Int {
+    if other >= first_number {
+      (width(other) == digits.size) == (lowest <= other <= highest)
+    }
+  } by {
+    width_is_below_power(other, digits.size)
+    if digits.size > 1 { width_is_below_power(other, digits.size - 1) }
+  }
+
+  Position { prefix, number, lowest, highest }
 }
 
 // Whether a slug could have been issued in place of a stem, under some limit. The limit may have

@@ -168,21 +168,32 @@ pub fn propose_and_apply(edit registry: Registry<Int>, request: Request) -> Proo
   proof_only(expected == :granted(proposal.slug) and identical(registry, assigned))
 }
 
-// Registries that hold the same resolve every slug alike.
+// Registries that hold the same resolve every slug alike, however their words were reserved.
 pub proof fn resolve_alike(a: Registry<Int>, b: Registry<Int>, slug: Text) {
-  require a.holds_same_as(b)
+  require a.means_same_as(b)
 
   claim a.resolve(slug) == b.resolve(slug)
 }
 
 // They also answer a request alike, and then still hold the same, so this goes for any run of them.
 pub fn answer_alike(edit a: Registry<Int>, edit b: Registry<Int>, request: Request) -> Bool {
-  proved require a.holds_same_as(b)
+  proved require a.means_same_as(b)
 
-  claim result and a.holds_same_as(b)
+  claim result and a.means_same_as(b)
+  claim if (old a).holds_same_as(old b) { a.holds_same_as(b) }
 
   proof slugs.same_slugs_to_return_to(a, b)
   answer(edit a, request) == answer(edit b, request)
+}
+
+// And they accept the same changes, and the same lists of them.
+pub proof fn accept_alike(a: Registry<Int>, b: Registry<Int>, changes: [Change<Int>]) {
+  require a.means_same_as(b)
+
+  claim every change in changes { a.admits(change) == b.admits(change) }
+  claim a.accepts(changes) == b.accepts(changes)
+
+  slugs.same_slugs_to_return_to(a, b)
 }
 
 // A new registry that receives a site's changes, in any order and with any copies, holds the same
@@ -268,6 +279,61 @@ pub fn lose_row(registry: Registry<Int>, rules: Rules, at: Size) -> Bool {
   false
 }
 
+// Reserving the last of some words is the same as restoring a checkpoint under rules that list them
+// all, and is refused just when that is. The earlier words may have been reserved in either way.
+pub fn reserve_as_if_listed(
+  edit registry: Registry<Int>,
+  table: [(Str, Str)],
+  unknown: Unknown,
+  words: [Str],
+) -> ProofOnly<Bool> {
+  claim result
+
+  limit = registry.rules.max_length
+  word = words.last() else return proof_only(true)
+  shorter = Rules.new(limit, words[..words.size - 1], table, unknown) catch _ {
+    return proof_only(true)
+  }
+
+  longer = Rules.new(limit, words, table, unknown) catch _ { return proof_only(false) }
+  spec has_other_rules = not registry.rules.means_same_as(shorter)
+  checkpoint = registry.checkpoint()
+  is_accepted = try_reserve(edit registry, word)
+  listed = Registry<Int>.restore_checkpoint(longer, checkpoint) catch _ {
+    return proof_only(has_other_rules or not is_accepted)
+  }
+
+  proof slugs.same_rows_same_answers(registry, listed, checkpoint.rows)
+  proof_only(has_other_rules or (is_accepted and registry.means_same_as(listed)))
+}
+
+fn try_reserve(edit registry: Registry<Int>, word: Str) -> Bool {
+  registry.reserve(word) catch _ { return false }
+  true
+}
+
+// Whatever word is given, no address breaks, no title is respelled, and the site can start again.
+pub fn reserve_any_word(edit registry: Registry<Int>, word: Str, title: Str) {
+  claim succeeds
+  claim every slug: Text { registry.resolve(slug) == (old registry).resolve(slug) }
+  claim if (old registry).rules.stem(title) returns stem { registry.rules.stem(title) == stem }
+
+  _ = try_reserve(edit registry, word)
+  _ = Registry<Int>.restore_checkpoint(registry.rules, registry.checkpoint())
+}
+
+// Once a word is accepted, no request puts anything at its address.
+pub fn stay_reserved(edit registry: Registry<Int>, word: Str, requests: [Request]) {
+  claim if succeeds { registry.resolve(word.lower_ascii()) is none }
+
+  registry.reserve(word)
+  for request in requests {
+    invariant registry.rules.is_reserved(word.lower_ascii())
+
+    _ = answer(edit registry, request)
+  }
+}
+
 pub data Page { site: Text, id: Int }
 
 // Generic code is proved for the types that the package gives it, so these add a text, a record and
@@ -275,19 +341,25 @@ pub data Page { site: Text, id: Int }
 pub fn with_text_owner(rules: Rules, owner: Text, title: Str) -> Bool {
   claim if succeeds { result }
 
-  is_found_after_restore(rules, owner, title) and is_found_after_change(rules, owner, title)
+  is_found_after_restore(rules, owner, title)
+    and is_found_after_change(rules, owner, title)
+    and is_found_after_reserving(rules, owner, title)
 }
 
 pub fn with_record_owner(rules: Rules, owner: Page, title: Str) -> Bool {
   claim if succeeds { result }
 
-  is_found_after_restore(rules, owner, title) and is_found_after_change(rules, owner, title)
+  is_found_after_restore(rules, owner, title)
+    and is_found_after_change(rules, owner, title)
+    and is_found_after_reserving(rules, owner, title)
 }
 
 pub fn with_tuple_owner(rules: Rules, owner: (Text, Int), title: Str) -> Bool {
   claim if succeeds { result }
 
-  is_found_after_restore(rules, owner, title) and is_found_after_change(rules, owner, title)
+  is_found_after_restore(rules, owner, title)
+    and is_found_after_change(rules, owner, title)
+    and is_found_after_reserving(rules, owner, title)
 }
 
 fn is_found_after_restore<Owner: Key + Copy + Owned>(
@@ -313,4 +385,17 @@ fn is_found_after_change<Owner: Key + Copy + Owned>(
   site.apply(change)
   replica.catch_up([change])
   site.owner_of(change.slug) == owner and replica.owner_of(change.slug) == owner
+}
+
+fn is_found_after_reserving<Owner: Key + Copy + Owned>(
+  rules: Rules,
+  owner: Owner,
+  title: Str,
+) -> Bool {
+  claim if succeeds { result }
+
+  var registry = Registry<Owner>.new(rules)
+  slug = registry.assign(owner, title)
+  registry.reserve(title) catch _ {}
+  registry.owner_of(slug) == owner
 }

@@ -58,6 +58,8 @@ pub fn Rules.new(
 
 // Returns the slugs that a word reserves.
 internal fn Rules.spellings_of(self, word: Str) -> List<Text> {
+  claim every slug: Text { result.has(slug) == @is_spelling_of(slug, word) }
+
   // The table may respell a word that other titles can still produce, so both forms are kept.
   written: List<Text> = [word, word.lower_ascii()]
 
@@ -97,4 +99,14 @@ pub fn Rules.stem(self, title: Str) -> Text fails Refusal {
   words = @speller.spell(title) catch Unspellable(e) { fail :no_transliteration(e.char) }
   if words.is_empty() { fail :empty_title }
   shorten(words, @max_length)
+}
+
+// Whether two sets of rules have the same limit, and spell titles alike.
+internal spec fn Rules.makes_stems_as(self, other: Rules) -> Bool {
+  @max_length == other.max_length and identical(@speller, other.speller)
+}
+
+// Whether they also reserve the same slugs, in whatever order those were added.
+internal spec fn Rules.means_same_as(self, other: Rules) -> Bool {
+  @makes_stems_as(other) and every slug: Text { @is_reserved(slug) == other.is_reserved(slug) }
 }

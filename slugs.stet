@@ -103,6 +103,16 @@ pub fn Registry.assign(edit self, owner: Owner, title: Str) -> Text fails Refusa
     result == @rules.stem(title) or stands_for(result, @rules.stem(title))
   }
 
+  // A new slug is in place of the title's stem, unless it's that stem. Old ones stay as they were.
+  claim if succeeds and (old self).owner_of(result) is none {
+    @issued.get(result) is some(grant) and match grant.in_place_of {
+      some(stem) => stem == @rules.stem(title) and stem != result
+      none => result == @rules.stem(title)
+    }
+  }
+
+  claim every slug, grant in old @issued { @issued.get(slug) == grant }
+
   // The slug is remembered for this title, and so is every slug that was remembered before.
   claim if succeeds { @earlier_slug(owner, @rules.stem(title)) == result }
   claim every other: Owner {
@@ -230,7 +240,12 @@ spec fn Registry.keeps_earlier_slugs(self, before: Registry<Owner>) -> Bool {
 
 // Whether two registries have the same rules, revision, issued slugs and current slugs.
 internal spec fn Registry.holds_same_as(self, other: Registry<Owner>) -> Bool {
-  identical(@rules, other.rules)
+  identical(@rules, other.rules) and @means_same_as(other)
+}
+
+// The same, except that their words may have been reserved in different ways.
+internal spec fn Registry.means_same_as(self, other: Registry<Owner>) -> Bool {
+  @rules.means_same_as(other.rules)
     and @revision == other.revision
     and (every slug: Text { @issued.get(slug) == other.issued.get(slug) })
     and every owner: Owner { @slug_of(owner) == other.slug_of(owner) }

@@ -151,6 +151,7 @@ internal proof fn same_rows_same_answers<Owner: Key + Copy + Owned>(
   }
 
   claim if identical(a.rules, b.rules) and a.revision == b.revision { a.holds_same_as(b) }
+  claim if a.rules.means_same_as(b.rules) and a.revision == b.revision { a.means_same_as(b) }
 
   prove every slug, grant in a.issued { b.issued.get(slug) == grant }
   prove every slug, grant in b.issued { a.issued.get(slug) == grant }

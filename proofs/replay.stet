@@ -160,7 +160,7 @@ internal proof fn same_slugs_to_return_to<Owner: Key + Copy + Owned>(
   a: Registry<Owner>,
   b: Registry<Owner>,
 ) {
-  require a.holds_same_as(b)
+  require a.means_same_as(b)
 
   claim every owner: Owner {
     every stem: Text { a.earlier_slug(owner, stem) == b.earlier_slug(owner, stem) }
