@@ -93,7 +93,6 @@ pub fn Numbering.lowest_free(self, stem: Str, limit: Int, is_free: pure fn(Str) 
       }
     } by {
       width_grows(number_in(other), number + length - 1)
-      prove other == slug or @skips(other)
     }
 
     number += length
@@ -118,6 +117,8 @@ pub fn Numbering.record(edit self, slug: Str, is_free: pure fn(Str) -> Bool) {
   while first > lowest {
     invariant lowest <= first <= number
     invariant every key, length in @by_last { (old @by_last).get(key) == length }
+
+    // The run only grows over slugs that were in a run before, or aren't free.
     invariant every other: Text {
       if is_in_run(other, prefix, first, last - first + 1) {
         (old self).skips(other) or not is_free(other)
@@ -144,7 +145,6 @@ pub fn Numbering.record(edit self, slug: Str, is_free: pure fn(Str) -> Bool) {
 
     above = "{prefix}-{last + 1}"
     proof joined_reads_back(prefix, last + 1)
-    prove above == joined(prefix, last + 1)
     if is_free(above) { break }
     last += @by_first.swap_remove(above) else 1
   }

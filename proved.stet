@@ -327,11 +327,7 @@ pub fn stay_reserved(edit registry: Registry<Int>, word: Str, requests: [Request
   claim if succeeds { registry.resolve(word.lower_ascii()) is none }
 
   registry.reserve(word)
-  for request in requests {
-    invariant registry.rules.is_reserved(word.lower_ascii())
-
-    _ = answer(edit registry, request)
-  }
+  for request in requests { _ = answer(edit registry, request) }
 }
 
 pub data Page { site: Text, id: Int }
