@@ -122,37 +122,51 @@ A slug is words of `a` to `z` and `0` to `9`, joined by single hyphens.
 The words are cut at the limit, which gives the *stem*. If that's reserved or someone else's, it gets the lowest free number from 2 up, and is shortened to make room. With a limit of 4, "News" gives `news`, `ne-2` and so on to `n-99`, and is then refused.
 
 ## What's proved
-These hold for any run of requests, changes and words to reserve, however stale or damaged the changes are. They're checked for owners that are Ints. What one call does is also checked for a Text, a record and a tuple.
+These hold whatever a registry has been given before, even stale or damaged changes. A *request* is a call of `assign`. They're proved for owners that are Ints, and what one call does is also proved for a Text, a record and a tuple.
+
+**Issuing slugs**
 - Every issued slug resolves to its original owner and that owner's current slug, which is never itself a redirect. No slug passes to someone else.
 - An issued slug has the shape above, so it's never empty and needs no escaping in an address. It's within the limit, and isn't reserved.
-- A reserved word is reserved as you wrote it, with A to Z in lower case, and as a title that says it would be spelled. Nothing else is reserved.
+- A word is reserved in three forms: as you wrote it, with A to Z in lower case, and spelled as a title is, but not cut at the limit. Nothing else is reserved.
 - An owner that returns to an earlier title gets the same slug back. Otherwise, a stem that's free is granted as it is.
 - A stem that's taken or reserved gets the lowest number from 2 up that makes it free, after as much of the stem as fits. It's refused only when no number that fits is free.
 - A title's slug is always its stem or a numbered form of it, whatever rows the registry was restored from and whatever changes it has applied.
 - A title that can't be spelled, or has no words, is refused, and never with `:no_free_slug`.
 - A refused request changes nothing, and no request changes another owner's slug.
+
+**Snapshots**
 - A snapshot can always be restored under the same rules. Every slug then leads where it did, and the next request gets the same slug or refusal as it would have.
 - A snapshot can be restored under other rules exactly when they allow every slug in it. Every slug then leads where it did. An owner still gets its slug back for a title whose stem is the same, and a change of reserved words changes no stem.
 - `restore` accepts rows exactly when the rules allow each slug, each numbered slug fits the stem that it's in place of, each owner has one current slug, no slug is listed twice, and no owner has two for one stem. The registry then holds exactly those rows and keeps the rules above.
+
+**Changes and checkpoints**
 - A request raises the revision by one exactly when it sets or changes its owner's current slug.
 - A proposal gives the slug or refusal that a request would, with a change unless that slug is already the owner's current one. Applying that change leaves the very same registry as the request would have. Proposing can't change anything, since it only reads.
 - `apply` accepts a change exactly when its number is next, the rules allow its slug, the slug fits its `in_place_of`, and either the owner already has that slug with that `in_place_of`, or nobody has it and the owner has no slug for its stem. A wrong number is refused with the one expected.
 - `catch_up` accepts a list exactly when no two changes with one number differ, each old change's slug is its owner's, the new ones have no gap, and `apply` would accept each in its turn. It then adds just their slugs, and each owner's latest is current.
 - A refused change or list changes nothing. No change alters the slug that an owner returns to.
-- Under the same rules, a registry that's new or restored from any checkpoint, and is given the changes since in one list, holds the same as the one that made them. The list may be in any order, with copies and older changes. Both then resolve every slug alike, and give the same slug or refusal to every later request.
+- Under the same rules, a registry can be rebuilt from nothing or from any checkpoint, plus the changes since. It then resolves every slug as the original does, and gives the same slug or refusal to every later request. The changes may be in any order, with copies and older ones. This is proved if they come in one list, and the original has reserved no word since it was new or took that checkpoint.
 - `restore_checkpoint` accepts a checkpoint exactly when `restore` would accept its rows and they match its count. So one that has lost a row is refused.
-- `reserve` accepts a word exactly when none of the slugs that it would reserve has been issued. A refused word changes nothing.
+
+**Reserving a word**
+- `reserve` accepts a word exactly when none of its three forms has been issued. A refused word changes nothing.
 - Reserving leaves the limit, the spelling of titles, the other reserved words, the revision and every slug as they were. A checkpoint can still be restored under the registry's rules.
-- A registry that has reserved a word is as good as one that's restored from its checkpoint with that word in the list. Both reserve and resolve every slug alike, accept the same changes and lists, and give the same slug or refusal to every later request.
+- Reserving a word has the same effect as restoring the registry's checkpoint with that word in the list. The two registries reserve and resolve every slug alike, accept the same changes and lists, and give the same slug or refusal to every later request.
+
+**Hangs and panics**
 - `assign`, `propose`, `catch_up` and `reserve` always end, and no index or sum in the package goes out of range.
 
+### Where the proofs stop
 The proofs start from a title's words, and end at the rows and changes. They say that the stem is those words cut at the limit, but not which words they are. Nor do they say that accepted rows and changes are the ones that you saved. One that's altered to another that could be true isn't noticed, and nor is a checkpoint's altered revision, or a row that's lost from a snapshot.
 
-Three things are checked at run time. Passing a limit below 1 panics, so test one that comes from a setting. `assign` and `propose` panic if a stem's number would reach 10^18. They and `apply` panic if the revision would pass the largest Int.
+They don't cover your database, or the steps above by which servers share it. A registry never gives away a slug that it knows of, but it can give away one that was lost or never reached it.
+
+Four things are checked at run time. Passing a limit below 1 panics, and so does building a `Checkpoint` with a negative revision, so test one that comes from a setting or a table. `assign` and `propose` panic if a stem's number would reach 10^18. They and `apply` panic if the revision would pass the largest Int.
 
 ## What's only tested
 - Which words a title is spelled as, which titles can't be spelled, and which tables are refused. tests/spelling_model.tests compares spelling with a plain model, and spelling.tests tries Unicode's letters, accents and numerals.
 - That a whole run of requests gets the right answers across restores, checkpoints, replays and calls of `reserve`, while the reserved words, the limit and the table change. tests/model.tests compares this with a plain model.
+- The steps for starting up, publishing and throwing changes away. demo/main.tests tries them in a few fixed cases.
 - Owners that are variants, lists or optionals.
 - Writing rows, changes and checkpoints as JSON or bytes, the order of a snapshot's rows, and which defect a bad row is refused for.
 - Which fault a bad change or list is refused for, and which number it names. tests/catch_up_model.tests compares these with a plain model.
