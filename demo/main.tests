@@ -1,3 +1,4 @@
+import slugs { Checkpoint, Row }
 import system { FakeLog, FakeStdout }
 
 test "addresses survive renames, a failed save, a lost race, a new section and a restart" {
@@ -57,4 +58,31 @@ test "a server has to start again without a word that another has issued meanwhi
   expect late.reserve("shop") fails AlreadyIssued { slug: "shop" }
   expect refresh(edit early, db) fails ChangeError { number: 1, fault: :bad_slug(:reserved) }
   expect start_up(db, site_rules()).owner_of("shop") == 1
+}
+
+test "a late checkpoint loses no address" {
+  var db = Database {}, a = start_up(db, site_rules()), b = start_up(db, site_rules())
+  _ = save_title(edit a, edit db, 1, "One")
+  _ = save_title(edit b, edit db, 2, "Two")
+  _ = save_title(edit b, edit db, 3, "Three")
+  db.save_checkpoint(b.checkpoint())
+  db.save_checkpoint(a.checkpoint())
+
+  fresh = start_up(db, site_rules())
+  expect fresh.revision == 3
+  for at, slug in ["one", "two", "three"] { expect fresh.owner_of(slug) == at + 1 }
+  expect save_title(edit a, edit db, 4, "Two") == "two-2"
+}
+
+fn checkpoint_from_snapshot() -> Checkpoint<ArticleId> {
+  rows = [Row<ArticleId> { slug: "news", owner: 1, is_current: true }]
+  Registry<ArticleId>.restore(site_rules(), rows).checkpoint()
+}
+
+test "an empty checkpoint doesn't replace one that was made from a snapshot" {
+  var db = Database {}
+  a = start_up(db, site_rules())
+  db.save_checkpoint(checkpoint_from_snapshot())
+  db.save_checkpoint(a.checkpoint())
+  expect start_up(db, site_rules()).owner_of("news") == 1
 }
