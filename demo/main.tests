@@ -86,3 +86,41 @@ test "an empty checkpoint doesn't replace one that was made from a snapshot" {
   db.save_checkpoint(a.checkpoint())
   expect start_up(db, site_rules()).owner_of("news") == 1
 }
+
+// There are few of each, so that generated steps often meet.
+type ServerId = Int where 0 <= it <= 2
+type Article = Int where 1 <= it <= 2
+type Title = one | two | shop
+
+type Step = publish(ServerId, Article, Title) | checkpoint(ServerId) | restart(ServerId)
+
+// Each address that was made an article's current one, in order.
+type History = List<(ArticleId, Text)>
+
+fn current_in(history: [(ArticleId, Text)], id: ArticleId) -> Text? {
+  history.last_where(((owner, _)) => owner == id)?.1
+}
+
+fn expect_nothing_lost(db: Database, history: History) {
+  fresh = start_up(db, site_rules())
+  expect fresh.revision == history.size
+  for (id, slug) in history {
+    expect fresh.owner_of(slug) == id and fresh.slug_of(id) == current_in(history, id)
+  }
+}
+
+test "whatever three servers do, a new one finds all that they published" (steps: List<Step>) {
+  var db = Database {}, servers = List.filled(3, start_up(db, site_rules())), history: History = []
+  for step in steps {
+    match step {
+      :publish(at, id, title) => {
+        slug = save_title(edit servers[at], edit db, id, title.name)
+        if current_in(history, id) != slug { history.push((id, slug)) }
+      }
+      :checkpoint(at) => db.save_checkpoint(servers[at].checkpoint())
+      :restart(at) => servers[at] = start_up(db, site_rules())
+    }
+
+    expect_nothing_lost(db, history)
+  }
+}
