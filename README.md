@@ -80,7 +80,8 @@ fn save_title(edit articles: Registry<Int>, edit db: Database, id: Int, title: S
 - **Publishing.** Catch up, propose, save, apply, and only then publish. To preview an address, just propose. That holds the slug for nobody.
 - **A failed save.** Don't apply the change, and don't publish. The registry hasn't moved on, so there's nothing to undo. If the change was saved after all, the next catch-up brings it in.
 - **A lost race.** Two servers propose the same number, and the database keeps one change for it. The loser applies that one, by catching up, and proposes again.
-- **Throwing changes away.** Once a checkpoint is saved, the changes before its revision can go. Keep the newest, and have the database refuse any number that isn't above it, or a slow server could reuse one. A server that's too far behind then finds a gap, and starts up again.
+- **Saving a checkpoint.** Have the database refuse one whose revision isn't above the stored one's, change nothing, and tell the caller, as the demo does with `:not_newer`. Otherwise a slow server could replace the only record of a slug.
+- **Throwing changes away.** Once a checkpoint has been kept, the changes before its revision can go. Keep the newest, and have the database refuse any number that isn't above it, or a slow server could reuse one. A server that's too far behind then finds a gap, and starts up again.
 
 **Losing the newest changes can't be noticed.** What's left is a whole history, only shorter, so their slugs could go to someone else. A change has to be safely stored before its slug is published.
 

@@ -3,7 +3,17 @@ import json
 import slugs { Change, Checkpoint }
 
 pub type ArticleId = Int
-pub type SaveError = unavailable | number_taken
+pub type SaveError = unavailable | number_taken | not_newer
+
+pub SaveError is Shown {
+  fn text(self) -> Text {
+    match self {
+      :unavailable => "the database is unavailable"
+      :number_taken => "another change has taken that number"
+      :not_newer => "the stored checkpoint is at least as new"
+    }
+  }
+}
 
 pub data Database {
   checkpoint: Text? = none,
@@ -30,6 +40,11 @@ pub fn Database.changes_after(self, revision: Int) -> List<Change<ArticleId>> {
 
 // The checkpoint's own change is kept, which shows `save` and the other servers how far it got.
 pub fn Database.save_checkpoint(edit self, checkpoint: Checkpoint<ArticleId>) {
+  // The stored one may be the only record of the changes before it, or of a snapshot's rows.
+  if @load_checkpoint() is some(stored) and checkpoint.revision <= stored.revision {
+    fail SaveError.not_newer
+  }
+
   @checkpoint = json.encode(checkpoint)
   @changes.retain((number, _) => number >= checkpoint.revision)
 }

@@ -63,6 +63,14 @@ fn publish(edit articles: Registry<ArticleId>, edit db: Database, id: ArticleId,
   Console.print("article {id} is \"{title}\", at /{slug}")
 }
 
+fn take_checkpoint(articles: Registry<ArticleId>, edit db: Database) {
+  db.save_checkpoint(articles.checkpoint()) catch SaveError(e) {
+    return Console.print("checkpoint {articles.revision} wasn't kept: {e}")
+  }
+
+  Console.print("checkpoint {articles.revision} was kept")
+}
+
 // It catches up first, since another server may have issued the word.
 fn add_section(edit articles: Registry<ArticleId>, db: Database, word: Str) {
   refresh(edit articles, db)
@@ -107,7 +115,8 @@ fn main() {
   visit(second, "news")
 
   // A checkpoint, and then a server that has missed the changes that it replaced.
-  db.save_checkpoint(second.checkpoint())
+  take_checkpoint(second, edit db)
+  take_checkpoint(idle, edit db)
   publish(edit idle, edit db, 7, "News")
 
   // A new section, which each server has to reserve, and one that's too late.

@@ -18,6 +18,8 @@ test "addresses survive renames, a failed save, a lost race, a new section and a
     article 6 lost the race for change 5, at /news
     article 6 is "News", at /news-2
     GET /news: article 5
+    checkpoint 6 was kept
+    checkpoint 0 wasn't kept: the stored checkpoint is at least as new
     article 7 is "News", at /news-3
     /shop is reserved
     /shop is reserved
@@ -66,7 +68,7 @@ test "a late checkpoint loses no address" {
   _ = save_title(edit b, edit db, 2, "Two")
   _ = save_title(edit b, edit db, 3, "Three")
   db.save_checkpoint(b.checkpoint())
-  db.save_checkpoint(a.checkpoint())
+  expect db.save_checkpoint(a.checkpoint()) fails :not_newer
 
   fresh = start_up(db, site_rules())
   expect fresh.revision == 3
@@ -83,7 +85,7 @@ test "an empty checkpoint doesn't replace one that was made from a snapshot" {
   var db = Database {}
   a = start_up(db, site_rules())
   db.save_checkpoint(checkpoint_from_snapshot())
-  db.save_checkpoint(a.checkpoint())
+  expect db.save_checkpoint(a.checkpoint()) fails :not_newer
   expect start_up(db, site_rules()).owner_of("news") == 1
 }
 
@@ -109,6 +111,17 @@ fn expect_nothing_lost(db: Database, history: History) {
   }
 }
 
+fn expect_kept_if_newer(edit db: Database, checkpoint: Checkpoint<ArticleId>) {
+  before = db
+  if before.load_checkpoint() is some(stored) and stored.revision >= checkpoint.revision {
+    expect db.save_checkpoint(checkpoint) fails :not_newer
+    expect db == before
+  } else {
+    db.save_checkpoint(checkpoint)
+    expect db.load_checkpoint() == checkpoint
+  }
+}
+
 test "whatever three servers do, a new one finds all that they published" (steps: List<Step>) {
   var db = Database {}, servers = List.filled(3, start_up(db, site_rules())), history: History = []
   for step in steps {
@@ -117,7 +130,7 @@ test "whatever three servers do, a new one finds all that they published" (steps
         slug = save_title(edit servers[at], edit db, id, title.name)
         if current_in(history, id) != slug { history.push((id, slug)) }
       }
-      :checkpoint(at) => db.save_checkpoint(servers[at].checkpoint())
+      :checkpoint(at) => expect_kept_if_newer(edit db, servers[at].checkpoint())
       :restart(at) => servers[at] = start_up(db, site_rules())
     }
 
