@@ -81,14 +81,16 @@ fn add_section(edit articles: Registry<ArticleId>, db: Database, word: Str) {
   Console.print("/{word} is reserved")
 }
 
-fn visit(articles: Registry<ArticleId>, slug: Str) {
-  response = match articles.resolve(slug) {
+fn respond(articles: Registry<ArticleId>, slug: Str) -> Text {
+  match articles.resolve(slug) {
     some(target) if target.is_redirect => "redirect to /{target.current}"
     some(target) => "article {target.owner}"
     none => "not found"
   }
+}
 
-  Console.print("GET /{slug}: {response}")
+fn visit(articles: Registry<ArticleId>, slug: Str) {
+  Console.print("GET /{slug}: {respond(articles, slug)}")
 }
 
 fn main() {

@@ -89,6 +89,40 @@ test "an empty checkpoint doesn't replace one that was made from a snapshot" {
   expect start_up(db, site_rules()).owner_of("news") == 1
 }
 
+test "a server finds what another has published or renamed" {
+  var db = Database {}, a = start_up(db, site_rules()), b = start_up(db, site_rules())
+  _ = save_title(edit a, edit db, 1, "One")
+  expect respond(b, "one") == "article 1"
+
+  _ = save_title(edit b, edit db, 1, "Two")
+  _ = save_title(edit a, edit db, 1, "One")
+  var server = if each(true, false) { a } else { b }
+  expect respond(server, "one") == "article 1"
+  expect respond(server, "two") == "redirect to /one"
+  expect respond(server, "three") == "not found"
+}
+
+test "a server finds an address whose change has been thrown away" {
+  var db = Database {}, a = start_up(db, site_rules()), b = start_up(db, site_rules())
+  for at, title in ["One", "Two", "Three"] { _ = save_title(edit a, edit db, at + 1, title) }
+  db.save_checkpoint(a.checkpoint())
+  expect db.changes.keys() == [3]
+  expect respond(b, "two") == "article 2"
+}
+
+test "a server that can't catch up serves what it knows, and neither redirects nor denies" {
+  var db = Database {}, a = start_up(db, site_rules()), b = start_up(db, site_rules())
+  for title in ["One", "Two"] { _ = save_title(edit a, edit db, 1, title) }
+  a.reserve("shop")
+  expect save_title(edit b, edit db, 2, "Shop") == "shop"
+
+  for slug in ["one", "two"] { expect respond(a, slug) == "article 1" }
+  for slug in ["shop", "three"] { expect respond(a, slug) == "unavailable" }
+  expect respond(b, "one") == "redirect to /two"
+  expect respond(b, "shop") == "article 2"
+  expect respond(b, "three") == "not found"
+}
+
 // There are few of each, so that generated steps often meet.
 type ServerId = Int where 0 <= it <= 2
 type Article = Int where 1 <= it <= 2
