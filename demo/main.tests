@@ -128,7 +128,11 @@ type ServerId = Int where 0 <= it <= 2
 type Article = Int where 1 <= it <= 2
 type Title = one | two | shop
 
-type Step = publish(ServerId, Article, Title) | checkpoint(ServerId) | restart(ServerId)
+type Step =
+  | publish(ServerId, Article, Title)
+  | checkpoint(ServerId)
+  | restart(ServerId)
+  | reserve_shop(ServerId)
 
 // Each address that was made an article's current one, in order.
 type History = List<(ArticleId, Text)>
@@ -156,18 +160,48 @@ fn expect_kept_if_newer(edit db: Database, checkpoint: Checkpoint<ArticleId>) {
   }
 }
 
-test "whatever three servers do, a new one finds all that they published" (steps: List<Step>) {
+fn can_catch_up(server: Registry<ArticleId>, history: History) -> Bool {
+  not history.any(((_, slug)) => server.rules.is_reserved(slug))
+}
+
+fn right_response(server: Registry<ArticleId>, history: History, slug: Str) -> Text {
+  is_current = can_catch_up(server, history)
+  known = history[..if is_current { history.size } else { server.revision }]
+  (id, _) = known.first_where(((_, issued)) => issued == slug) else {
+    return if is_current { "not found" } else { "unavailable" }
+  }
+
+  current = current_in(known, id) else panic("the article has a slug")
+  if is_current and current != slug { "redirect to /{current}" } else { "article {id}" }
+}
+
+// Each visit is to a copy, so that the server stays behind for the next one.
+fn expect_right_responses(server: Registry<ArticleId>, db: Database, history: History) {
+  for slug in ["one", "two", "shop", "one-2", "two-2", "shop-2", "shop-3"] {
+    var visited = copy server
+    expect respond(visited, slug) == right_response(server, history, slug)
+  }
+}
+
+test "whatever three servers do, each of them and a new one find all that was published" (
+  steps: List<Step>,
+) {
   var db = Database {}, servers = List.filled(3, start_up(db, site_rules())), history: History = []
   for step in steps {
     match step {
+      :publish(at, id, title) if not can_catch_up(servers[at], history) => {
+        expect save_title(edit servers[at], edit db, id, title.name) fails _
+      }
       :publish(at, id, title) => {
         slug = save_title(edit servers[at], edit db, id, title.name)
         if current_in(history, id) != slug { history.push((id, slug)) }
       }
       :checkpoint(at) => expect_kept_if_newer(edit db, servers[at].checkpoint())
       :restart(at) => servers[at] = start_up(db, site_rules())
+      :reserve_shop(at) => if servers[at].owner_of("shop") is none { servers[at].reserve("shop") }
     }
 
     expect_nothing_lost(db, history)
+    for server in servers { expect_right_responses(server, db, history) }
   }
 }
