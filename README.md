@@ -75,9 +75,25 @@ fn save_title(edit articles: Registry<Int>, edit db: Database, id: Int, title: S
     return proposal.slug
   }
 }
+
+fn respond(edit articles: Registry<Int>, db: Database, slug: Str) -> Text {
+  refresh(edit articles, db) catch e {
+    Log.line("can't catch up: {e}")
+    owner = articles.owner_of(slug) else return "unavailable"
+    return "article {owner}"
+  }
+
+  match articles.resolve(slug) {
+    some(target) if target.is_redirect => "redirect to /{target.current}"
+    some(target) => "article {target.owner}"
+    none => "not found"
+  }
+}
 ```
 - **Starting up.** Restore the latest checkpoint, if there is one, and catch up on the changes since.
 - **Publishing.** Catch up, propose, save, apply, and only then publish. To preview an address, just propose. That holds the slug for nobody.
+- **Answering a visit.** Catch up first, every time, since another server may have published or renamed the article.
+- **A server that can't catch up.** It stays readable. A slug that it knows serves its owner's article, without redirecting, since owners never change and redirects do. Any other is "unavailable", and not "not found".
 - **A failed save.** Don't apply the change, and don't publish. The registry hasn't moved on, so there's nothing to undo. If the change was saved after all, the next catch-up brings it in.
 - **A lost race.** Two servers propose the same number, and the database keeps one change for it. The loser applies that one, by catching up, and proposes again.
 - **Saving a checkpoint.** Have the database refuse one whose revision isn't above the stored one's, change nothing, and tell the caller, as the demo does with `:not_newer`. Otherwise a slow server could replace the only record of a slug.
@@ -110,7 +126,7 @@ The word is read just as those in `Rules.new` are. One that's already reserved, 
 - **Each server has to reserve the word.** It isn't saved in changes, checkpoints or snapshots, and the revision doesn't move.
 - **The word belongs in the site's list for the next start.** Add it once every server has accepted it. A server that rebuilds its registry as it runs should pass `articles.rules`, as `refresh` does, and not the rules that it started with.
 - **A word that's already a slug can't be reserved,** even if it's only a redirect, since that slug has to go on leading to its owner. `reserve` fails with `AlreadyIssued`, which names the `slug`, and changes nothing.
-- **Pause publishing until every server has the word.** One that doesn't have it yet can still issue it. The others then refuse that change, as `:bad_slug(:reserved)`, and can't catch up until they start again without the word.
+- **Pause publishing until every server has the word.** One that doesn't have it yet can still issue it. The others then refuse that change, as `:bad_slug(:reserved)`, and can't catch up until they start again without the word. Meanwhile they can't publish, and serve only the slugs that they know.
 
 ## How a title is spelled
 A slug is words of `a` to `z` and `0` to `9`, joined by single hyphens.

@@ -17,7 +17,7 @@ pub SaveError is Shown {
 
 pub data Database {
   checkpoint: Text? = none,
-  // Each change's JSON, by its number.
+  // Each change's JSON, by its number, and in that order.
   changes: Map<Int, Text> = Map(),
   // The demo sets these to make the next save fail, or lose to another server's.
   is_down: Bool = false,
@@ -33,9 +33,16 @@ pub fn Database.save(edit self, change: Change<ArticleId>) fails SaveError {
   @changes[change.number] = json.encode(change)
 }
 
+// Every visit asks this, so it starts from the newest change and doesn't search the older ones.
 pub fn Database.changes_after(self, revision: Int) -> List<Change<ArticleId>> {
-  newer = @changes.filter((number, _) => number > revision)
-  newer.map((_, saved) => json.decode<Change<ArticleId>>(saved))
+  var newer = List<Change<ArticleId>>()
+  for at in reverse 0..@changes.size {
+    if @changes.key_at(at) <= revision { break }
+    newer.push(json.decode<Change<ArticleId>>(@changes.value_at(at)))
+  }
+
+  newer.reverse()
+  newer
 }
 
 // The checkpoint's own change is kept, which shows `save` and the other servers how far it got.

@@ -81,7 +81,15 @@ fn add_section(edit articles: Registry<ArticleId>, db: Database, word: Str) {
   Console.print("/{word} is reserved")
 }
 
-fn respond(articles: Registry<ArticleId>, slug: Str) -> Text {
+fn respond(edit articles: Registry<ArticleId>, db: Database, slug: Str) -> Text {
+  refresh(edit articles, db) catch e {
+    Log.line("can't catch up: {e}")
+
+    // A slug's owner never changes, but a redirect or a "not found" could be out of date.
+    owner = articles.owner_of(slug) else return "unavailable"
+    return "article {owner}"
+  }
+
   match articles.resolve(slug) {
     some(target) if target.is_redirect => "redirect to /{target.current}"
     some(target) => "article {target.owner}"
@@ -89,8 +97,8 @@ fn respond(articles: Registry<ArticleId>, slug: Str) -> Text {
   }
 }
 
-fn visit(articles: Registry<ArticleId>, slug: Str) {
-  Console.print("GET /{slug}: {respond(articles, slug)}")
+fn visit(edit articles: Registry<ArticleId>, db: Database, slug: Str) {
+  Console.print("GET /{slug}: {respond(edit articles, db, slug)}")
 }
 
 fn main() {
@@ -103,18 +111,19 @@ fn main() {
   publish(edit first, edit db, 2, "Cafe opening hours!")
   publish(edit first, edit db, 3, "Admin")
   publish(edit first, edit db, 4, "東京")
-  visit(first, "cafe-opening-hours")
+  visit(edit first, db, "cafe-opening-hours")
 
   // A failed save.
   db.is_down = true
   publish(edit first, edit db, 5, "News")
-  visit(first, "news")
+  visit(edit first, db, "news")
   db.is_down = false
 
   // A lost race: the first server's change arrives just before the second's.
   db.rival = first.propose(5, "News").change
   publish(edit second, edit db, 6, "News")
-  visit(second, "news")
+  visit(edit second, db, "news")
+  visit(edit first, db, "news-2")
 
   // A checkpoint, and then a server that has missed the changes that it replaced.
   take_checkpoint(second, edit db)
@@ -134,5 +143,5 @@ fn main() {
   Console.print("restarted at revision {first.revision}")
   publish(edit first, edit db, 1, "Café Opening Hours")
   publish(edit first, edit db, 9, "Shop")
-  for slug in ["cafe-opening-hours", "gruesse-and-hours", "admin"] { visit(first, slug) }
+  for slug in ["cafe-opening-hours", "gruesse-and-hours", "admin"] { visit(edit first, db, slug) }
 }

@@ -18,6 +18,7 @@ test "addresses survive renames, a failed save, a lost race, a new section and a
     article 6 lost the race for change 5, at /news
     article 6 is "News", at /news-2
     GET /news: article 5
+    GET /news-2: article 6
     checkpoint 6 was kept
     checkpoint 0 wasn't kept: the stored checkpoint is at least as new
     article 7 is "News", at /news-3
@@ -92,14 +93,14 @@ test "an empty checkpoint doesn't replace one that was made from a snapshot" {
 test "a server finds what another has published or renamed" {
   var db = Database {}, a = start_up(db, site_rules()), b = start_up(db, site_rules())
   _ = save_title(edit a, edit db, 1, "One")
-  expect respond(b, "one") == "article 1"
+  expect respond(edit b, db, "one") == "article 1"
 
   _ = save_title(edit b, edit db, 1, "Two")
   _ = save_title(edit a, edit db, 1, "One")
   var server = if each(true, false) { a } else { b }
-  expect respond(server, "one") == "article 1"
-  expect respond(server, "two") == "redirect to /one"
-  expect respond(server, "three") == "not found"
+  expect respond(edit server, db, "one") == "article 1"
+  expect respond(edit server, db, "two") == "redirect to /one"
+  expect respond(edit server, db, "three") == "not found"
 }
 
 test "a server finds an address whose change has been thrown away" {
@@ -107,7 +108,7 @@ test "a server finds an address whose change has been thrown away" {
   for at, title in ["One", "Two", "Three"] { _ = save_title(edit a, edit db, at + 1, title) }
   db.save_checkpoint(a.checkpoint())
   expect db.changes.keys() == [3]
-  expect respond(b, "two") == "article 2"
+  expect respond(edit b, db, "two") == "article 2"
 }
 
 test "a server that can't catch up serves what it knows, and neither redirects nor denies" {
@@ -116,11 +117,23 @@ test "a server that can't catch up serves what it knows, and neither redirects n
   a.reserve("shop")
   expect save_title(edit b, edit db, 2, "Shop") == "shop"
 
-  for slug in ["one", "two"] { expect respond(a, slug) == "article 1" }
-  for slug in ["shop", "three"] { expect respond(a, slug) == "unavailable" }
-  expect respond(b, "one") == "redirect to /two"
-  expect respond(b, "shop") == "article 2"
-  expect respond(b, "three") == "not found"
+  for slug in ["one", "two"] { expect respond(edit a, db, slug) == "article 1" }
+  for slug in ["shop", "three"] { expect respond(edit a, db, slug) == "unavailable" }
+  expect respond(edit b, db, "one") == "redirect to /two"
+  expect respond(edit b, db, "shop") == "article 2"
+  expect respond(edit b, db, "three") == "not found"
+}
+
+test "a server stays readable while a change can't be read, and catches up once it can" {
+  var db = Database {}, a = start_up(db, site_rules()), b = start_up(db, site_rules())
+  _ = save_title(edit a, edit db, 1, "One")
+  _ = save_title(edit b, edit db, 1, "Two")
+
+  var damaged = copy db
+  damaged.changes[2] = "?"
+  expect respond(edit a, damaged, "one") == "article 1"
+  expect respond(edit a, damaged, "two") == "unavailable"
+  expect respond(edit a, db, "one") == "redirect to /two"
 }
 
 // There are few of each, so that generated steps often meet.
@@ -179,7 +192,7 @@ fn right_response(server: Registry<ArticleId>, history: History, slug: Str) -> T
 fn expect_right_responses(server: Registry<ArticleId>, db: Database, history: History) {
   for slug in ["one", "two", "shop", "one-2", "two-2", "shop-2", "shop-3"] {
     var visited = copy server
-    expect respond(visited, slug) == right_response(server, history, slug)
+    expect respond(edit visited, db, slug) == right_response(server, history, slug)
   }
 }
 
