@@ -76,17 +76,31 @@ fn save_title(edit articles: Registry<Int>, edit db: Database, id: Int, title: S
   }
 }
 
-fn respond(edit articles: Registry<Int>, db: Database, slug: Str) -> Text {
-  refresh(edit articles, db) catch e {
+// `is_stuck` says that its rules forbid a saved slug, which only a restart can mend. Trying again
+// would have it read the whole checkpoint for each visit.
+data Server { articles: Registry<Int>, is_stuck: Bool = false }
+
+// Returns whether the server now has everything that was saved.
+fn try_refresh(edit server: Server, db: Database) -> Bool {
+  if server.is_stuck { return false }
+  refresh(edit server.articles, db) catch e {
     Log.line("can't catch up: {e}")
-    owner = articles.owner_of(slug) else return "unavailable"
-    return "article {owner}"
+    server.is_stuck = e is ChangeError { fault: :bad_slug(:reserved | :too_long), .. }
+      or e is RestoreError { defect: :reserved | :too_long, .. }
+    return false
   }
 
-  match articles.resolve(slug) {
-    some(target) if target.is_redirect => "redirect to /{target.current}"
+  true
+}
+
+fn respond(edit server: Server, db: Database, slug: Str) -> Text {
+  // A slug's owner never changes, but a redirect or a "not found" can go out of date.
+  is_up_to_date = try_refresh(edit server, db)
+  match server.articles.resolve(slug) {
+    some(target) if target.is_redirect and is_up_to_date => "redirect to /{target.current}"
     some(target) => "article {target.owner}"
-    none => "not found"
+    none if is_up_to_date => "not found"
+    none => "unavailable"
   }
 }
 ```

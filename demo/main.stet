@@ -1,5 +1,5 @@
 // A program that uses the package: a publishing site that gives its articles addresses.
-import slugs { AlreadyIssued, ChangeError, Refusal, Registry, Rules }
+import slugs { AlreadyIssued, ChangeError, Refusal, Registry, RestoreError, Rules }
 import ./database { ArticleId, Database, SaveError }
 
 fn site_rules(reserved: [Str] = ["admin", "new", "search"]) -> Rules {
@@ -51,8 +51,36 @@ fn save_title(
   }
 }
 
-fn publish(edit articles: Registry<ArticleId>, edit db: Database, id: ArticleId, title: Str) {
-  slug = save_title(edit articles, edit db, id, title) catch e {
+// `is_stuck` says that its rules forbid a saved slug, which only a restart can mend. Trying again
+// would have it read the whole checkpoint for each visit.
+data Server { articles: Registry<ArticleId>, is_stuck: Bool = false }
+
+// Returns whether the server now has everything that was saved.
+fn try_refresh(edit server: Server, db: Database) -> Bool {
+  if server.is_stuck { return false }
+  refresh(edit server.articles, db) catch e {
+    Log.line("can't catch up: {e}")
+    server.is_stuck = e is ChangeError { fault: :bad_slug(:reserved | :too_long), .. }
+      or e is RestoreError { defect: :reserved | :too_long, .. }
+    return false
+  }
+
+  true
+}
+
+fn respond(edit server: Server, db: Database, slug: Str) -> Text {
+  // A slug's owner never changes, but a redirect or a "not found" can go out of date.
+  is_up_to_date = try_refresh(edit server, db)
+  match server.articles.resolve(slug) {
+    some(target) if target.is_redirect and is_up_to_date => "redirect to /{target.current}"
+    some(target) => "article {target.owner}"
+    none if is_up_to_date => "not found"
+    none => "unavailable"
+  }
+}
+
+fn publish(edit server: Server, edit db: Database, id: ArticleId, title: Str) {
+  slug = save_title(edit server.articles, edit db, id, title) catch e {
     return match e {
       Refusal(refusal) => Console.print("article {id} can't be called \"{title}\": {refusal}")
       SaveError(_) => Console.print("article {id} couldn't be saved, and isn't published")
@@ -63,49 +91,36 @@ fn publish(edit articles: Registry<ArticleId>, edit db: Database, id: ArticleId,
   Console.print("article {id} is \"{title}\", at /{slug}")
 }
 
-fn take_checkpoint(articles: Registry<ArticleId>, edit db: Database) {
-  db.save_checkpoint(articles.checkpoint()) catch SaveError(e) {
-    return Console.print("checkpoint {articles.revision} wasn't kept: {e}")
+fn take_checkpoint(server: Server, edit db: Database) {
+  checkpoint = server.articles.checkpoint()
+  db.save_checkpoint(checkpoint) catch SaveError(e) {
+    return Console.print("checkpoint {checkpoint.revision} wasn't kept: {e}")
   }
 
-  Console.print("checkpoint {articles.revision} was kept")
+  Console.print("checkpoint {checkpoint.revision} was kept")
 }
 
 // It catches up first, since another server may have issued the word.
-fn add_section(edit articles: Registry<ArticleId>, db: Database, word: Str) {
-  refresh(edit articles, db)
-  articles.reserve(word) catch AlreadyIssued(e) {
+fn add_section(edit server: Server, db: Database, word: Str) {
+  refresh(edit server.articles, db)
+  server.articles.reserve(word) catch AlreadyIssued(e) {
     return Console.print("/{word} can't be reserved: {e}")
   }
 
   Console.print("/{word} is reserved")
 }
 
-fn respond(edit articles: Registry<ArticleId>, db: Database, slug: Str) -> Text {
-  refresh(edit articles, db) catch e {
-    Log.line("can't catch up: {e}")
-
-    // A slug's owner never changes, but a redirect or a "not found" could be out of date.
-    owner = articles.owner_of(slug) else return "unavailable"
-    return "article {owner}"
-  }
-
-  match articles.resolve(slug) {
-    some(target) if target.is_redirect => "redirect to /{target.current}"
-    some(target) => "article {target.owner}"
-    none => "not found"
-  }
-}
-
-fn visit(edit articles: Registry<ArticleId>, db: Database, slug: Str) {
-  Console.print("GET /{slug}: {respond(edit articles, db, slug)}")
+fn visit(edit server: Server, db: Database, slug: Str) {
+  Console.print("GET /{slug}: {respond(edit server, db, slug)}")
 }
 
 fn main() {
   var db = Database {}
   rules = site_rules()
-  var first = start_up(db, rules), second = start_up(db, rules), idle = start_up(db, rules)
-  Console.print("preview: /{first.propose(1, "Café Opening Hours").slug}")
+  var first = Server { articles: start_up(db, rules) }
+  var second = Server { articles: start_up(db, rules) }
+  var idle = Server { articles: start_up(db, rules) }
+  Console.print("preview: /{first.articles.propose(1, "Café Opening Hours").slug}")
   publish(edit first, edit db, 1, "Café Opening Hours")
   publish(edit first, edit db, 1, "Grüße & Hours")
   publish(edit first, edit db, 2, "Cafe opening hours!")
@@ -120,7 +135,7 @@ fn main() {
   db.is_down = false
 
   // A lost race: the first server's change arrives just before the second's.
-  db.rival = first.propose(5, "News").change
+  db.rival = first.articles.propose(5, "News").change
   publish(edit second, edit db, 6, "News")
   visit(edit second, db, "news")
   visit(edit first, db, "news-2")
@@ -139,8 +154,8 @@ fn main() {
 
   // A restart, from the checkpoint and the changes since. Neither has the new word, so it has
   // joined the site's list.
-  first = start_up(db, site_rules(["admin", "new", "search", "shop"]))
-  Console.print("restarted at revision {first.revision}")
+  first = Server { articles: start_up(db, site_rules(["admin", "new", "search", "shop"])) }
+  Console.print("restarted at revision {first.articles.revision}")
   publish(edit first, edit db, 1, "Café Opening Hours")
   publish(edit first, edit db, 9, "Shop")
   for slug in ["cafe-opening-hours", "gruesse-and-hours", "admin"] { visit(edit first, db, slug) }

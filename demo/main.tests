@@ -90,13 +90,15 @@ test "an empty checkpoint doesn't replace one that was made from a snapshot" {
   expect start_up(db, site_rules()).owner_of("news") == 1
 }
 
+fn new_server(db: Database) -> Server { Server { articles: start_up(db, site_rules()) } }
+
 test "a server finds what another has published or renamed" {
-  var db = Database {}, a = start_up(db, site_rules()), b = start_up(db, site_rules())
-  _ = save_title(edit a, edit db, 1, "One")
+  var db = Database {}, a = new_server(db), b = new_server(db)
+  _ = save_title(edit a.articles, edit db, 1, "One")
   expect respond(edit b, db, "one") == "article 1"
 
-  _ = save_title(edit b, edit db, 1, "Two")
-  _ = save_title(edit a, edit db, 1, "One")
+  _ = save_title(edit b.articles, edit db, 1, "Two")
+  _ = save_title(edit a.articles, edit db, 1, "One")
   var server = if each(true, false) { a } else { b }
   expect respond(edit server, db, "one") == "article 1"
   expect respond(edit server, db, "two") == "redirect to /one"
@@ -104,18 +106,21 @@ test "a server finds what another has published or renamed" {
 }
 
 test "a server finds an address whose change has been thrown away" {
-  var db = Database {}, a = start_up(db, site_rules()), b = start_up(db, site_rules())
-  for at, title in ["One", "Two", "Three"] { _ = save_title(edit a, edit db, at + 1, title) }
-  db.save_checkpoint(a.checkpoint())
+  var db = Database {}, a = new_server(db), b = new_server(db)
+  for at, title in ["One", "Two", "Three"] {
+    _ = save_title(edit a.articles, edit db, at + 1, title)
+  }
+
+  db.save_checkpoint(a.articles.checkpoint())
   expect db.changes.keys() == [3]
   expect respond(edit b, db, "two") == "article 2"
 }
 
 test "a server that can't catch up serves what it knows, and neither redirects nor denies" {
-  var db = Database {}, a = start_up(db, site_rules()), b = start_up(db, site_rules())
-  for title in ["One", "Two"] { _ = save_title(edit a, edit db, 1, title) }
-  a.reserve("shop")
-  expect save_title(edit b, edit db, 2, "Shop") == "shop"
+  var db = Database {}, a = new_server(db), b = new_server(db)
+  for title in ["One", "Two"] { _ = save_title(edit a.articles, edit db, 1, title) }
+  a.articles.reserve("shop")
+  expect save_title(edit b.articles, edit db, 2, "Shop") == "shop"
 
   for slug in ["one", "two"] { expect respond(edit a, db, slug) == "article 1" }
   for slug in ["shop", "three"] { expect respond(edit a, db, slug) == "unavailable" }
@@ -125,15 +130,25 @@ test "a server that can't catch up serves what it knows, and neither redirects n
 }
 
 test "a server stays readable while a change can't be read, and catches up once it can" {
-  var db = Database {}, a = start_up(db, site_rules()), b = start_up(db, site_rules())
-  _ = save_title(edit a, edit db, 1, "One")
-  _ = save_title(edit b, edit db, 1, "Two")
+  var db = Database {}, a = new_server(db), b = new_server(db)
+  _ = save_title(edit a.articles, edit db, 1, "One")
+  _ = save_title(edit b.articles, edit db, 1, "Two")
 
   var damaged = copy db
   damaged.changes[2] = "?"
   expect respond(edit a, damaged, "one") == "article 1"
   expect respond(edit a, damaged, "two") == "unavailable"
   expect respond(edit a, db, "one") == "redirect to /two"
+}
+
+test "a server whose rules forbid a saved slug says so once, and stops trying to catch up" {
+  var db = Database {}, busy = start_up(db, site_rules())
+  var strict = Server { articles: start_up(db, each(Rules.new(3), Rules.new(24, ["shop"]))) }
+  for id in 1..=2 { _ = save_title(edit busy, edit db, id, "Shop") }
+  if each(true, false) { db.save_checkpoint(busy.checkpoint()) }
+
+  for _ in 0..3 { expect respond(edit strict, db, "shop") == "unavailable" }
+  expect Log.line.calls.size == 1
 }
 
 // There are few of each, so that generated steps often meet.
@@ -191,7 +206,7 @@ fn right_response(server: Registry<ArticleId>, history: History, slug: Str) -> T
 // Each visit is to a copy, so that the server stays behind for the next one.
 fn expect_right_responses(server: Registry<ArticleId>, db: Database, history: History) {
   for slug in ["one", "two", "shop", "one-2", "two-2", "shop-2", "shop-3"] {
-    var visited = copy server
+    var visited = Server { articles: server }
     expect respond(edit visited, db, slug) == right_response(server, history, slug)
   }
 }
