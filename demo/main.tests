@@ -151,6 +151,22 @@ test "a server whose rules forbid a saved slug says so once, and stops trying to
   expect Log.line.calls.size == 1
 }
 
+test "a server that's ahead of a backup stores and publishes nothing" {
+  var db = Database {}, a = start_up(db, site_rules())
+  _ = save_title(edit a, edit db, 1, "One")
+  backup = db
+  _ = save_title(edit a, edit db, 2, "Two")
+  db = copy backup
+
+  expect save_title(edit a, edit db, 3, "Three") fails _
+  expect db == backup and a.owner_of("three") is none
+
+  var fresh = start_up(db, site_rules())
+  expect fresh.revision == 1
+  expect save_title(edit fresh, edit db, 3, "Three") == "three"
+  expect db.changes.keys() == [1, 2]
+}
+
 // There are few of each, so that generated steps often meet.
 type ServerId = Int where 0 <= it <= 2
 type Article = Int where 1 <= it <= 2
