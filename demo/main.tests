@@ -249,3 +249,52 @@ test "whatever three servers do, each of them and a new one find all that was pu
     for server in servers { expect_right_responses(server, db, history) }
   }
 }
+
+// Here servers run on through backups, and save without catching up, so they may be behind or
+// ahead, or have changes whose numbers were reused.
+type RecklessStep =
+  | save(ServerId, Article, Title)
+  | checkpoint(ServerId)
+  | refresh(ServerId)
+  | back_up
+  | put_back
+
+fn stored_slugs(db: Database) -> Set<(ArticleId, Text)> {
+  var slugs = Set.of(db.changes_after(0).map(change => (change.owner, change.slug)))
+  if db.load_checkpoint() is some(stored) {
+    slugs.extend(stored.rows.map(row => (row.owner, row.slug)))
+  }
+
+  slugs
+}
+
+// Returns the revision that the checkpoint and the changes reach without a gap.
+fn end_of_history(db: Database) -> Int {
+  var revision: Int = db.load_checkpoint()?.revision else 0
+  while db.changes.has(revision + 1) { revision += 1 }
+  revision
+}
+
+test "no save loses a slug or leaves a gap, wherever its server is" (steps: List<RecklessStep>) {
+  var db = Database {}, backup = Database {}, servers = List.filled(3, start_up(db, site_rules()))
+  for step in steps {
+    var before = db
+    match step {
+      :save(at, id, title) => {
+        change = servers[at].propose(id, title.name).change else continue
+        db.save(change) catch _ { continue }
+        servers[at].apply(change)
+      }
+      :checkpoint(at) => db.save_checkpoint(servers[at].checkpoint()) catch _ {}
+      :refresh(at) => refresh(edit servers[at], db) catch _ {}
+      :back_up => backup = db
+      :put_back => {
+        db = backup
+        before = backup
+      }
+    }
+
+    expect db.changes.all((number, _) => number <= end_of_history(db))
+    expect stored_slugs(db).has_all(stored_slugs(before))
+  }
+}
