@@ -68,9 +68,10 @@ fn refresh(edit articles: Registry<Int>, db: Database) {
 fn save_title(edit articles: Registry<Int>, edit db: Database, id: Int, title: Str) -> Text {
   loop {
     refresh(edit articles, db)
+    if articles.revision > db.revision() { fail SaveError.ahead }
     proposal = articles.propose(id, title)
     change = proposal.change else return proposal.slug
-    db.save(change) catch :number_taken { continue }
+    db.save(change) catch SaveError.number_taken { continue }
     articles.apply(change)
     return proposal.slug
   }
@@ -110,13 +111,30 @@ fn respond(edit server: Server, db: Database, slug: Str) -> Text {
 - **A server that can't catch up.** It stays readable. A slug that it knows serves its owner's article, without redirecting, since owners never change and redirects do. Any other is "unavailable", and not "not found".
 - **A failed save.** Don't apply the change, and don't publish. The registry hasn't moved on, so there's nothing to undo. If the change was saved after all, the next catch-up brings it in.
 - **A lost race.** Two servers propose the same number, and the database keeps one change for it. The loser applies that one, by catching up, and proposes again.
-- **Saving a checkpoint.** Have the database refuse one whose revision isn't above the stored one's, change nothing, and tell the caller, as the demo does with `:not_newer`. Otherwise a slow server could replace the only record of a slug.
-- **Throwing changes away.** Once a checkpoint has been kept, the changes before its revision can go. Keep the newest, and have the database refuse any number that isn't above it, or a slow server could reuse one. A server that's too far behind then finds a gap, and starts up again.
+- **Throwing changes away.** Once a checkpoint has been kept, the changes before its revision can go. Keep the newest, which shows how far the history goes. A server that's too far behind then finds a gap, and starts up again.
+
+### What the database has to refuse
+The database's *revision* is its newest change's number, or else its checkpoint's revision, or else 0. It has to check and write in one transaction. A refused save changes nothing, and its caller is told why.
+
+| The demo's error | What's refused | What would go wrong |
+|-|-|-|
+| `:number_taken` | A change whose number isn't above the database's revision | A slow server could reuse a number, even one that was thrown away. |
+| `:ahead` | A change beyond the next number, or a checkpoint above the database's revision | After a backup is put back, the history would have a gap, and no server could start. |
+| `:not_newer` | A checkpoint whose revision isn't above the stored one's | A slow server could replace the only record of a slug. |
+| `:parted` | A checkpoint whose slugs and owners aren't those saved up to its revision, unless the database is empty | So could a server that has a different history. |
+
+### Snapshots, backups and new rules
+**Stop every server before you move over from a snapshot, or put a backup back.** A server that keeps running has two limits:
+- **It doesn't notice a first checkpoint.** To move over from a snapshot, `restore` it and save its checkpoint, at revision 0, which an empty database accepts. A server that started before then is at revision 0 too, and sees nothing to catch up on.
+- **It may not notice that others have reused its numbers.** After a backup is put back, it's refused as `:ahead` only until the database reaches its revision again.
+
+Either way, it can give wrong answers to visits, and can save a change for a slug that's someone else's, after which no server can start.
 
 **Losing the newest changes can't be noticed.** What's left is a whole history, only shorter, so their slugs could go to someone else. A change has to be safely stored before its slug is published.
 
-`assign` uses up a number without giving you its change, so a site that saves changes shouldn't call it. To move over from a snapshot, `restore` it and save a checkpoint before the first change. To change the rules, other than by reserving a word, restore a checkpoint under the new ones, since a snapshot would start the numbers again.
+`assign` uses up a number without giving you its change, so a site that saves changes shouldn't call it. To change the rules, other than by reserving a word, restore a checkpoint under the new ones, since a snapshot would start the numbers again.
 
+### Why a change is refused
 A `ChangeError` has a `number` and a `fault`. Titles aren't spelled again, so changes replay under any rules that allow their slugs.
 
 | Fault | The change with that number |

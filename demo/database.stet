@@ -3,7 +3,7 @@ import json
 import slugs { Change, Checkpoint }
 
 pub type ArticleId = Int
-pub type SaveError = unavailable | number_taken | not_newer
+pub type SaveError = unavailable | number_taken | not_newer | ahead | parted
 
 pub SaveError is Shown {
   fn text(self) -> Text {
@@ -11,6 +11,8 @@ pub SaveError is Shown {
       :unavailable => "the database is unavailable"
       :number_taken => "another change has taken that number"
       :not_newer => "the stored checkpoint is at least as new"
+      :ahead => "the server is ahead of the database, and has to start again"
+      :parted => "the checkpoint's slugs aren't those that were saved up to its revision"
     }
   }
 }
@@ -24,12 +26,24 @@ pub data Database {
   rival: Change<ArticleId>? = none,
 }
 
-pub fn Database.save(edit self, change: Change<ArticleId>) fails SaveError {
-  if @is_down { fail :unavailable }
-  if @rival.take() is some(rival) { @changes[rival.number] = json.encode(rival) }
+// How far the saved history goes. The newest change is never thrown away.
+pub fn Database.revision(self) -> Int {
+  if @changes.is_empty() { return @load_checkpoint()?.revision else 0 }
+  @changes.key_at(@changes.size - 1)
+}
 
-  // A unique key isn't enough, since a slow server could reuse a number that was thrown away.
-  if @changes.any((number, _) => number >= change.number) { fail :number_taken }
+// A real database has to check and write in one transaction, here and in `save_checkpoint`.
+pub fn Database.save(edit self, change: Change<ArticleId>) {
+  if @is_down { fail SaveError.unavailable }
+  if @rival.take() is some(rival) and rival.number == @revision() + 1 {
+    @changes[rival.number] = json.encode(rival)
+  }
+
+  // A unique key isn't enough, since a slow server could reuse a number that was thrown away, and
+  // one that's ahead of a backup would leave a gap.
+  next = @revision() + 1
+  if change.number < next { fail SaveError.number_taken }
+  if change.number > next { fail SaveError.ahead }
   @changes[change.number] = json.encode(change)
 }
 
@@ -47,13 +61,35 @@ pub fn Database.changes_after(self, revision: Int) -> List<Change<ArticleId>> {
 
 // The checkpoint's own change is kept, which shows `save` and the other servers how far it got.
 pub fn Database.save_checkpoint(edit self, checkpoint: Checkpoint<ArticleId>) {
-  // The stored one may be the only record of the changes before it, or of a snapshot's rows.
-  if @load_checkpoint() is some(stored) and checkpoint.revision <= stored.revision {
-    fail SaveError.not_newer
-  }
+  if checkpoint.revision > @revision() { fail SaveError.ahead }
+
+  // An empty database takes any rows, which is how a site moves over from a snapshot.
+  is_empty = @checkpoint is none and @changes.is_empty()
+  if not is_empty { @check_replacement(checkpoint) }
 
   @checkpoint = json.encode(checkpoint)
   @changes.retain((number, _) => number >= checkpoint.revision)
+}
+
+// Fails unless a checkpoint can stand for the stored one and the changes up to its own revision,
+// which may be the only record of their slugs.
+fn Database.check_replacement(self, checkpoint: Checkpoint<ArticleId>) {
+  var saved = Set<(Text, ArticleId)>()
+  if @load_checkpoint() is some(stored) {
+    if checkpoint.revision <= stored.revision { fail SaveError.not_newer }
+    saved = slugs_and_owners(stored)
+  }
+
+  // The revision alone doesn't show this, since numbers are reused after a backup is put back.
+  for change in @changes_after(0) {
+    if change.number <= checkpoint.revision { saved.add((change.slug, change.owner)) }
+  }
+
+  if slugs_and_owners(checkpoint) != saved { fail SaveError.parted }
+}
+
+fn slugs_and_owners(checkpoint: Checkpoint<ArticleId>) -> Set<(Text, ArticleId)> {
+  Set.of(checkpoint.rows.map(row => (row.slug, row.owner)))
 }
 
 pub fn Database.load_checkpoint(self) -> Checkpoint<ArticleId>? {

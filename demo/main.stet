@@ -39,9 +39,12 @@ fn save_title(
 ) -> Text {
   loop {
     refresh(edit articles, db)
+
+    // Even a title that needs no change could have a slug that the database no longer holds.
+    if articles.revision > db.revision() { fail SaveError.ahead }
     proposal = articles.propose(id, title)
     change = proposal.change else return proposal.slug
-    db.save(change) catch :number_taken {
+    db.save(change) catch SaveError.number_taken {
       Console.print("article {id} lost the race for change {change.number}, at /{change.slug}")
       continue
     }
@@ -83,7 +86,9 @@ fn publish(edit server: Server, edit db: Database, id: ArticleId, title: Str) {
   slug = save_title(edit server.articles, edit db, id, title) catch e {
     return match e {
       Refusal(refusal) => Console.print("article {id} can't be called \"{title}\": {refusal}")
-      SaveError(_) => Console.print("article {id} couldn't be saved, and isn't published")
+      SaveError(:unavailable) =>
+        Console.print("article {id} couldn't be saved, and isn't published")
+      SaveError(reason) => Console.print("article {id} isn't published: {reason}")
       else => fail e
     }
   }

@@ -1,4 +1,4 @@
-import slugs { Checkpoint, Row }
+import slugs { Change, Checkpoint, Row }
 import system { FakeLog, FakeStdout }
 
 test "addresses survive renames, a failed save, a lost race, a new section and a restart" {
@@ -158,13 +158,79 @@ test "a server that's ahead of a backup stores and publishes nothing" {
   _ = save_title(edit a, edit db, 2, "Two")
   db = copy backup
 
-  expect save_title(edit a, edit db, 3, "Three") fails _
+  expect save_title(edit a, edit db, 3, "Three") fails :ahead
+  expect save_title(edit a, edit db, 2, "Two") fails :ahead
+  expect db.save(Change { number: 3, owner: 3, slug: "three" }) fails :ahead
+  expect db.save_checkpoint(a.checkpoint()) fails :ahead
   expect db == backup and a.owner_of("three") is none
 
   var fresh = start_up(db, site_rules())
   expect fresh.revision == 1
   expect save_title(edit fresh, edit db, 3, "Three") == "three"
   expect db.changes.keys() == [1, 2]
+}
+
+test "a server that's ahead says so" {
+  var db = Database {}, backup = Database {}, server = new_server(db), stdout = FakeStdout.new()
+  _ = save_title(edit server.articles, edit db, 1, "One")
+  with Console = edit stdout {
+    publish(edit server, edit backup, 2, "Two")
+    take_checkpoint(server, edit backup)
+  }
+
+  expect stdout.out.utf8_lossy() == """
+    article 2 isn't published: the server is ahead of the database, and has to start again
+    checkpoint 1 wasn't kept: the server is ahead of the database, and has to start again
+
+    """
+}
+
+test "a checkpoint can't lose a slug whose change reused one of its server's numbers" {
+  var db = Database {}, stale = start_up(db, site_rules())
+  _ = save_title(edit stale, edit db, 1, "One")
+  db = Database {}
+
+  var fresh = start_up(db, site_rules())
+  _ = save_title(edit fresh, edit db, 2, each("One", "Two"))
+  expect db.save_checkpoint(stale.checkpoint()) fails :parted
+  expect db.checkpoint is none
+}
+
+test "nor can it lose a snapshot's rows, which its server never saw" {
+  var db = Database {}, early = start_up(db, site_rules())
+  db.save_checkpoint(checkpoint_from_snapshot())
+  _ = save_title(edit early, edit db, 2, "Two")
+  expect db.save_checkpoint(early.checkpoint()) fails :parted
+  expect start_up(db, site_rules()).owner_of("news") == 1
+}
+
+test "nor can it lose a slug's first owner, after its server has issued the slug again" {
+  var db = Database {}, stale = start_up(db, site_rules())
+  _ = save_title(edit stale, edit db, 1, "One")
+  db = Database {}
+
+  var fresh = start_up(db, site_rules())
+  for title in ["Shop", "One"] { _ = save_title(edit fresh, edit db, 1, title) }
+  _ = save_title(edit stale, edit db, 2, "Shop")
+  expect db.save_checkpoint(stale.checkpoint()) fails :parted
+}
+
+test "a snapshot is too late once a change has been saved" {
+  var db = Database {}, early = start_up(db, site_rules())
+  _ = save_title(edit early, edit db, 2, "News")
+  expect db.save_checkpoint(checkpoint_from_snapshot()) fails :parted
+  expect start_up(db, site_rules()).owner_of("news") == 2
+}
+
+test "a database that holds just a checkpoint carries on from its revision" {
+  var db = Database {
+    checkpoint: `{"revision":3,"row_count":1,"rows":[{"slug":"news","owner":1,"is_current":true}]}`,
+  }
+
+  var articles = start_up(db, site_rules())
+  expect save_title(edit articles, edit db, 2, "News") == "news-2"
+  db.save_checkpoint(articles.checkpoint())
+  expect db.changes.keys() == [4]
 }
 
 // There are few of each, so that generated steps often meet.
