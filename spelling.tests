@@ -194,6 +194,45 @@ test "in all of Unicode, a styled letter gets the entries of the letters that it
   }
 }
 
+fn katakana() -> List<(Str, Str)> {
+  [
+    ("カ", "ka"),
+    ("ガ", "ga"),
+    ("イ", "i"),
+    ("ト", "to"),
+    ("ド", "do"),
+    ("ハ", "ha"),
+    ("パ", "pa"),
+    ("ン", "n"),
+  ]
+}
+
+test "a voiced letter's entry covers the letter and its mark, each in either width" {
+  unknown = each(Unknown.all)
+  expect spelled(each("ｶﾞｲﾄﾞ", "ガイド"), katakana(), unknown) == "gaido"
+  expect spelled("ﾊﾟﾝ", katakana(), unknown) == "pan"
+  expect spelled("ｶｲﾄ", katakana(), unknown) == "kaito"
+  expect spelled(each("\u{30ab}\u{ff9e}", "\u{ff76}\u{3099}"), katakana(), unknown) == "ga"
+}
+
+test "a voiced letter that isn't listed is refused, or loses its mark" {
+  expect spelled("ﾊﾞﾝ", katakana()) fails Unspellable { char: 'ﾞ' }
+  expect spelled("ﾊﾞﾝ", katakana(), :skip) == "han"
+}
+
+test "an entry for a letter and its mark as written comes first" {
+  var table = katakana()
+  table.push(("ｶﾞ", "nga"))
+  unknown = each(Unknown.all)
+  expect spelled("ｶﾞｲﾄ", table, unknown) == "ngaito"
+  expect spelled("ガイト", table, unknown) == "gaito"
+}
+
+test "a sign isn't voiced, and the free-standing mark is a symbol" {
+  expect spelled("イ㋕ﾞト", katakana(), :skip) == "i-to"
+  expect spelled("カ\u{309b}イト", katakana()) == "ka-ito"
+}
+
 test "a letter with no transliteration is refused, or skipped on request" {
   expect spelled("Straße") fails Unspellable { char: 'ß' }
   expect spelled("ᴀdmin") fails Unspellable { char: 'ᴀ' }
