@@ -233,6 +233,37 @@ test "a sign isn't voiced, and the free-standing mark is a symbol" {
   expect spelled("カ\u{309b}イト", katakana()) == "ka-ito"
 }
 
+// Returns a character, and any half-width form of it.
+fn in_either_width(char: Char) -> List<Char> {
+  half_width = List.filled_by(0x8f, i => char_at(0xff61 + i))
+  half_width.filter(other => unicode.nfkd("{other}") == "{char}") + [char]
+}
+
+test "in all of Unicode, a voiced letter's entry covers each width, whatever else is listed" {
+  for code in 0x80..=0x10ffff {
+    voiced = Char.of(u32(code)) else continue
+    [base, voicing] = unicode.nfd("{voiced}").char_list() else continue
+    if voicing is not '\u{3099}' | '\u{309a}' { continue }
+
+    for letter in in_either_width(base) {
+      for mark in in_either_width(voicing) {
+        title = "x{letter}{mark}y"
+        for other in ["z", "{base}", "{letter}", "{mark}", "x{letter}", "{mark}y"] {
+          expect spelled(title, [("{voiced}", "v"), (other, "other")]) == "xvy"
+        }
+
+        // Without that entry, the letter and the mark are spelled one by one.
+        expect spelled(title, [("{base}", "b"), ("{voicing}", "m")]) == "xbmy"
+
+        // An entry for them as written wins, unless it's the very same entry.
+        if letter == base and mark == voicing { continue }
+        expect spelled(title, [("{voiced}", "v"), ("{letter}{mark}", "own")]) == "xowny"
+        expect spelled(title, [("{voiced}", "v"), (title, "own")]) == "own"
+      }
+    }
+  }
+}
+
 test "a letter with no transliteration is refused, or skipped on request" {
   expect spelled("Straße") fails Unspellable { char: 'ß' }
   expect spelled("ᴀdmin") fails Unspellable { char: 'ᴀ' }
