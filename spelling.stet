@@ -64,6 +64,11 @@ pub fn Speller.spell(self, title: Str) -> Text fails Unspellable {
     if @add_from_table(edit words, edit rest) { continue }
     rest = after_char
     if add_plain(edit words, char) { continue }
+    if @voiced_replacement(char, rest) is some(replacement) {
+      for byte in replacement { words.add(byte) }
+      _ = rest.next_char()
+      continue
+    }
 
     (accents, after_accents) = unicode.split_prefix_where(rest, is_accent)
     rest = after_accents
@@ -84,6 +89,7 @@ fn Speller.add_from_table(self, edit words: Words, edit rest: Str) -> Bool {
 
   for size in reverse 1..=min(@longest_source, rest.size) {
     if rest.is_boundary(size) and @replacements.get(rest[..size]) is some(replacement) {
+      if @splits_voiced_letter(rest[..size], rest[size..]) { continue }
       for byte in replacement { words.add(byte) }
       rest = rest[size..]
       return true
@@ -91,6 +97,25 @@ fn Speller.add_from_table(self, edit words: Words, edit rest: Str) -> Bool {
   }
 
   false
+}
+
+// Looks up the letter that a kana makes with a voicing mark after it, such as "ガ" for "ｶﾞ".
+// Folding doesn't join the two if either is half-width, so they can have an entry of their own.
+fn Speller.voiced_replacement(self, kana: Char, after: Str) -> read List<Ascii>? {
+  mark = try after.chars.first()
+  if mark is not '\u{3099}' | '\u{309a}' | 'ﾞ' | 'ﾟ' { return none }
+  voiced = try unicode.compose_chars(full_width(kana) else kana, full_width(mark) else mark)
+  @replacements.get("{voiced}")
+}
+
+// Whether a match ends between a kana and its mark, though the table lists their letter.
+fn Speller.splits_voiced_letter(self, matched: Str, after: Str) -> Bool {
+  matched.chars.last() is some(kana) and @voiced_replacement(kana, after) is not none
+}
+
+// Returns the usual form of a half-width katakana or voicing mark.
+fn full_width(char: Char) -> Char? {
+  if char is 'ｦ'..='ﾟ' { unicode.nfkd("{char}").chars.first() } else { none }
 }
 
 // Spells a character and the accents after it by the parts that Unicode gives them, such as "e" and
