@@ -264,6 +264,20 @@ test "in all of Unicode, a voiced letter's entry covers each width, whatever els
   }
 }
 
+test "two flags side by side aren't spelled as a third" {
+  table = [("🇺🇸", "usa")]
+  expect spelled(each("Final 🇦🇺🇸🇬", "Final 🇷🇺🇸🇪"), table) == "final"
+  expect spelled(each("Final 🇦🇺🇺🇸", "Final 🇺🇸🇸🇬", "Final 🇦🇺🇸🇬🇺🇸"), table) == "final-usa"
+  expect spelled("Final 🇺🇸", [("\u{1f1fa}", "u"), ("\u{1f1f8}", "s")]) == "final-us"
+}
+
+test "nor are they by a longer entry, or after one that ends inside a flag" {
+  table = [("🇺🇸🇬🇧", "derby"), ("🇺🇸 team", "squad"), ("go \u{1f1e6}", "go"), ("🇺🇸", "usa")]
+  expect spelled("🇺🇸🇬🇧, 🇺🇸 team", table) == "derby-squad"
+  expect spelled("🇦🇺🇸🇬🇧🇷, 🇦🇺\u{1f1f8} team", table) == "team"
+  expect spelled("Go 🇦🇺🇸🇬", table) == "go"
+}
+
 test "a letter with no transliteration is refused, or skipped on request" {
   expect spelled("Straße") fails Unspellable { char: 'ß' }
   expect spelled("ᴀdmin") fails Unspellable { char: 'ᴀ' }
