@@ -164,6 +164,7 @@ The word is read just as those in `Rules.new` are. One that's already reserved, 
 A slug is words of `a` to `z` and `0` to `9`, joined by single hyphens.
 - Your table comes first, and its longest match wins. An entry may have several characters, as `("c++", "cpp")` does, and case doesn't matter. An entry for `ü` also covers it with more accents, as in `ǜ`.
 - An entry for a katakana covers its half-width form, unless that has its own. One for a letter such as ガ or パ covers the letter and its mark, each in either width, as in "ｶﾞ".
+- Flag letters pair off from the left, so an entry for 🇺🇸 doesn't match the middle of 🇦🇺🇸🇬. An entry for a single flag letter matches it in either half of a flag.
 - Accents, apostrophes and invisible characters are dropped, and styled letters such as ﬁ, 𝐁 and Ｗ become plain ones. So do the alphabets in circles, boxes and brackets, such as Ⓐ and 🅰.
 - Spaces, punctuation and symbols, emoji among them, separate words. That includes signs such as ™, ℃ and ㋐.
 - Any other character, such as ß, ø or 東, needs an entry. Without one the title is refused, unless you pass `unknown: :skip` to leave such characters out.

@@ -51,6 +51,9 @@ pub fn Speller.spell(self, title: Str) -> Text fails Unspellable {
 
   text = folded(title)
   var words = Words.new(), rest: Str = text, last_numeral = Numeral.plain
+
+  // Flag letters pair off from the left. This says that `rest` comes just after a pair's first.
+  var is_in_flag = false
   loop {
     decreases rest.size
 
@@ -61,7 +64,23 @@ pub fn Speller.spell(self, title: Str) -> Text fails Unspellable {
       last_numeral = numeral
     }
 
-    if @add_from_table(edit words, edit rest) { continue }
+    // A flag's second letter may have an entry of its own, but makes no flag with the next letter.
+    max_size = if is_in_flag and starts_with_flag(rest) {
+      char.utf8_size()
+    } else {
+      @longest_source
+    }
+
+    start = rest
+    if @add_from_table(edit words, edit rest, max_size) {
+      for matched in start.first_bytes(start.size - rest.size).chars {
+        is_in_flag = is_flag_letter(matched) and not is_in_flag
+      }
+
+      continue
+    }
+
+    is_in_flag = is_flag_letter(char) and not is_in_flag
     rest = after_char
     if add_plain(edit words, char) { continue }
     if @voiced_replacement(char, rest) is some(replacement) {
@@ -82,12 +101,12 @@ pub fn Speller.spell(self, title: Str) -> Text fails Unspellable {
   words.text
 }
 
-// Spells the longest entry of the table that `rest` starts with, if there is one, and moves past
-// it.
-fn Speller.add_from_table(self, edit words: Words, edit rest: Str) -> Bool {
+// Spells the longest entry of at most `max_size` bytes that `rest` starts with, if there is one,
+// and moves past it.
+fn Speller.add_from_table(self, edit words: Words, edit rest: Str, max_size: Int) -> Bool {
   claim if result { rest.size < old rest.size } else { rest.size == old rest.size }
 
-  for size in reverse 1..=min(@longest_source, rest.size) {
+  for size in reverse 1..=min(max_size, rest.size) {
     if rest.is_boundary(size) and @replacements.get(rest[..size]) is some(replacement) {
       if @splits_voiced_letter(rest[..size], rest[size..]) { continue }
       for byte in replacement { words.add(byte) }
@@ -133,7 +152,7 @@ fn Speller.add_parts(self, edit words: Words, char: Char, accents: Str) -> Bool 
   loop {
     decreases rest.size
 
-    if @add_from_table(edit words, edit rest) { continue }
+    if @add_from_table(edit words, edit rest, @longest_source) { continue }
     part = rest.next_char() else break
     if not add_plain(edit words, part) { is_complete = false }
   }
@@ -178,6 +197,12 @@ fn add_plain(edit words: Words, char: Char) -> Bool {
 
 fn is_separator(char: Char) -> Bool {
   char.is_space() or (unicode.is_punctuation_or_symbol(char) and plain_letter(char) is none)
+}
+
+fn is_flag_letter(char: Char) -> Bool { char is '\u{1f1e6}'..='\u{1f1ff}' }
+
+fn starts_with_flag(text: Str) -> Bool {
+  [0, 1].all(at => text.chars.get(at) is some(char) and is_flag_letter(char))
 }
 
 // Digits make one number only if they have the same style, or "10⁶" would read as "106". A whole

@@ -137,6 +137,11 @@ fn main() {
   time_changes(rules)
   time_reserving(rules)
   timed("a title of 10 MB", () => rules.stem("Éß ".repeat(2_000_000)) == "ess-".repeat(14) + "ess")
+  timed("a million flags in a row, and a million half-width voiced letters", () => {
+    listing = Rules.new(8, transliterations: [("🇺🇸", "usa"), ("ｶ", "ka"), ("ガ", "ga")])
+    listing.stem("🇸🇺".repeat(count) + "🇺🇸 " + "ｶﾞ".repeat(count)) == "usa-gaga"
+  })
+
   timed("a million accents on one letter", () => {
     rules.stem("e" + "\u{301}\u{323}".repeat(count / 2)) == "e"
   })
