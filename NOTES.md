@@ -1,5 +1,6 @@
 # Notes
 ## Open questions
+- **Should saved data open if a reserved word's new spelling is someone's slug?** A site that reserves "ｶﾞｲﾄﾞ" could have issued `gaido` under an earlier version. The ticket says that saved data still opens, but an issued slug is never reserved (rule 3). So here the data is refused, as `:reserved`, until the word leaves the site's list or is replaced by its old spelling.
 - **What should reserving do if the word is already someone's slug?** The ticket doesn't say. The slug has to go on leading to its owner, can't be both issued and reserved, and has to restore under the registry's rules (rules 1, 3 and 6). So here the word is refused, naming the slug, and nothing changes. That goes for a redirect too, so a word that has ever been issued can never be reserved.
 
 ## What must always hold

@@ -1,6 +1,6 @@
 import bytes
 import json
-import slugs { Defect, Registry, RestoreError, Row, Rules, Target }
+import slugs { Change, Defect, Registry, RestoreError, Row, Rules, Target }
 
 fn newsroom() -> Registry<Int> {
   var pages = Registry<Int>.new(Rules.new(20, reserved: ["admin"]))
@@ -66,6 +66,36 @@ test "a title that new rules spell differently is a new title, and its old slug 
   pages = Registry<Int>.restore(rules, pages.snapshot())
   expect pages.assign(1, "Grün Tee") == slug
   expect pages.resolve("grun") == Target { owner: 1, current: slug, is_redirect: true }
+}
+
+// Titles that an earlier version of the package misspelled, with the slugs that it gave them.
+table Respelled | title: Str   | old_slug: Str | new_slug: Str {
+  katakana      | "ｶﾞｲﾄﾞ"      | "kaito"       | "gaido"
+  flags         | "Final 🇦🇺🇸🇬" | "final-usa"   | "final"
+}
+
+fn respelling_rules(reserved: [Str] = []) -> Rules {
+  table = [("カ", "ka"), ("ガ", "ga"), ("イ", "i"), ("ト", "to"), ("ド", "do"), ("🇺🇸", "usa")]
+  Rules.new(20, reserved, table, :skip)
+}
+
+test "a slug from an old spelling keeps its owner, whether it was saved as a row or a change" {
+  sample = each(Respelled.all)
+  var pages = Registry<Int>.new(respelling_rules())
+  pages.apply(Change { number: 1, owner: 1, slug: sample.old_slug })
+  if each(true, false) { pages = Registry<Int>.restore(pages.rules, pages.snapshot()) }
+
+  expect pages.assign(1, sample.title) == sample.new_slug
+  expect pages.assign(2, sample.old_slug) == "{sample.old_slug}-2"
+  expect pages.owner_of(sample.old_slug) == 1
+}
+
+test "a reserved word is respelled too, and its new spelling can't be someone's slug" {
+  sample = each(Respelled.all)
+  rows = [Row<Int> { slug: sample.new_slug, owner: 1, is_current: true }]
+  rules = respelling_rules([sample.title])
+  expect Registry<Int>.restore(rules, rows) fails RestoreError { defect: :reserved, .. }
+  expect Registry<Int>.restore(respelling_rules([sample.old_slug]), rows) succeeds
 }
 
 test "new rules have to allow every slug, even a redirect" {
