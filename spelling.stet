@@ -102,8 +102,8 @@ pub fn Speller.spell(self, title: Str) -> Text fails Unspellable {
 }
 
 // Spells the longest entry of at most `max_size` bytes that `rest` starts with, if there is one,
-// and moves past it.
-fn Speller.add_from_table(self, edit words: Words, edit rest: Str, max_size: Int) -> Bool {
+// and moves past it. It's inline because it runs for every character.
+inline fn Speller.add_from_table(self, edit words: Words, edit rest: Str, max_size: Int) -> Bool {
   claim if result { rest.size < old rest.size } else { rest.size == old rest.size }
 
   for size in reverse 1..=min(max_size, rest.size) {
