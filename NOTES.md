@@ -1,7 +1,7 @@
 # Notes
 ## Open questions
 - **Should saved data open if a reserved word's new spelling is someone's slug?** A site that reserves "ｶﾞｲﾄﾞ" could have issued `gaido` under an earlier version. The ticket says that saved data still opens, but an issued slug is never reserved (rule 3). So here the data is refused, as `:reserved`, until the word leaves the site's list or is replaced by its old spelling.
-- **What should reserving do if the word is already someone's slug?** The ticket doesn't say. The slug has to go on leading to its owner, can't be both issued and reserved, and has to restore under the registry's rules (rules 1, 3 and 6). So here the word is refused, naming the slug, and nothing changes. That goes for a redirect too, so a word that has ever been issued can never be reserved.
+- **Does "an entry for a flag matches only that flag" go beyond flag letters?** The ticket's fault and cases are all pairs of flag letters, so rule 21 is about those. An entry for the plain 🏴 or 🏳 still matches the start of a flag that's built on it, such as Scotland's or the rainbow, unless that has its own.
 
 ## What must always hold
 1. Every slug ever issued leads, in one step, to its original owner and that owner's current slug.
@@ -21,6 +21,10 @@
 15. A word that's reserved in a running registry counts exactly as one that was in the list from the start.
 16. Reserving a word leaves the limit, the spelling of titles, the other reserved words, the slugs and the revision as they were.
 17. Reserving is as quick with a million slugs as with ten.
+18. Reserving a word that has ever been issued is refused, naming the slug, and nothing changes.
+19. No save, of a change or a checkpoint, loses a saved slug or leaves a gap in the saved history, however far behind or ahead its server is.
+20. Unless it ran on through a move from a snapshot or a return to a backup, no server answers "not found" for an address that the database holds, or redirects to one that isn't current.
+21. An entry for a flag matches only that flag, and one for a full-width katakana also covers its half-width form, unless that has its own.
 
 ## Other rules
 - An owner can't be deleted. The application knows which of its owners are gone.
@@ -28,6 +32,7 @@
 - A new version of the package may spell a title differently, to mend a mistake, and that counts as a new table. So an owner that got `106` for "10⁶" from an earlier version keeps that slug, but asking for the title again gives it the stem `10-6`. Reserved words are respelled too, and a restore is refused if one's new spelling has been issued.
 - ´ and a backtick aren't apostrophes, and an apostrophe doesn't part two numbers. "Don´t" gives `don-t`, and "5'11" gives `511`, as "1'000" gives `1000`.
 - An entry of several characters matches only as written, apart from case, so `("c++", "cpp")` misses "Ｃ＋＋" and `("ου", "ou")` misses "ού". The same goes for the few letters that Unicode keeps as two characters, such as İ in lower case, and for an entry whose letter has two accents. Each form needs its own entry.
+- If a voiced letter such as ガ is listed, no entry ends between that letter and its mark, so those for ｶ and "ｲｶ" don't match in "ｲｶﾞ". An entry for a hiragana such as が covers the half-width mark too. The free-standing ゛ and ゜ (U+309B and U+309C) are symbols, and separate words.
 - Titles with the same stem count as the same title, so a change of case or punctuation, or one beyond the length limit, keeps the slug.
 - A title that spells out one of its owner's slugs, as "News 2" does `news-2`, gets that slug, unless the owner already has a numbered one for that title.
 - Reserved words are whole slugs. Reserving `admin` leaves `admin-2` and `admin-guide` free.
@@ -37,7 +42,7 @@
 - Of the styled letters that Unicode counts as symbols, only whole alphabets of A to Z are spelled, even where one is also an emoji, as 🅰 is. The emoji ℹ is a letter to Unicode, and is spelled `i`. Flags separate words. Look-alikes that Unicode doesn't tie to a plain letter, such as the small capital ᴀ, need an entry.
 - The marks of particular scripts, such as Hebrew and Arabic vowels, aren't accents, and need entries. The Greek iota under a letter, as in ᾳ, counts as ι.
 - If a letter has two accents, and each has an entry with that letter, the one that Unicode puts first wins: `ạ` before `â`, for "ậ".
-- A fraction starts a word, and letters after it join that word, so "1½oz" gives `1-1-2oz`. Numerals of different styles are kept apart even if the table spells them.
+- A fraction starts a word, and letters after it join that word, so "1½oz" gives `1-1-2oz`. Numerals of different styles are kept apart even if the table spells them. That doesn't cover Roman numerals, or digits within an entry of several characters. So with `("Ⅱ", "2")`, "2024Ⅱ" gives `20242`, and with `("CO₂", "co2")`, "CO₂2030" gives `co22030`.
 - ASCII's control characters separate words. Other control characters that aren't spaces, and characters for private use, have no transliteration.
 - A character with no transliteration refuses the title even if it lies beyond the limit. The refusal names it in lower case.
 - Rows can be restored in any order. One bad row refuses them all.
@@ -51,3 +56,4 @@
 - A change's number is checked before its slug, so a stale change is refused as stale even if its slug has since been reserved.
 - A list of changes with several faults gets the same refusal in any order. Two changes with one number come first, then histories that have parted, and then a gap or a bad change. Of each kind, the lowest number is named.
 - A change numbered 0 or below counts as one at or below the revision.
+- In the demo, a server that's ahead of the database is refused every title, even one that needs no change. It still answers visits from what it knows.

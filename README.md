@@ -108,7 +108,7 @@ fn respond(edit server: Server, db: Database, slug: Str) -> Text {
 - **Starting up.** Restore the latest checkpoint, if there is one, and catch up on the changes since.
 - **Publishing.** Catch up, propose, save, apply, and only then publish. To preview an address, just propose. That holds the slug for nobody.
 - **Answering a visit.** Catch up first, every time, since another server may have published or renamed the article.
-- **A server that can't catch up.** It stays readable. A slug that it knows serves its owner's article, without redirecting, since owners never change and redirects do. Any other is "unavailable", and not "not found".
+- **A server that can't catch up.** It stays readable. A slug that it knows serves its owner's article, without redirecting, since owners never change and redirects do. Any other is "unavailable", and not "not found". If its rules forbid a saved slug, it stays that way until it starts again under rules that allow it.
 - **A failed save.** Don't apply the change, and don't publish. The registry hasn't moved on, so there's nothing to undo. If the change was saved after all, the next catch-up brings it in.
 - **A lost race.** Two servers propose the same number, and the database keeps one change for it. The loser applies that one, by catching up, and proposes again.
 - **Throwing changes away.** Once a checkpoint has been kept, the changes before its revision can go. Keep the newest, which shows how far the history goes. A server that's too far behind then finds a gap, and starts up again.
@@ -124,11 +124,11 @@ The database's *revision* is its newest change's number, or else its checkpoint'
 | `:parted` | A checkpoint whose slugs and owners aren't those saved up to its revision, unless the database is empty | So could a server that has a different history. |
 
 ### Snapshots, backups and new rules
-**Stop every server before you move over from a snapshot, or put a backup back.** A server that keeps running has two limits:
+**Stop every server before you move over from a snapshot, or put a backup back.** There are two limits to what a running server can notice:
 - **It doesn't notice a first checkpoint.** To move over from a snapshot, `restore` it and save its checkpoint, at revision 0, which an empty database accepts. A server that started before then is at revision 0 too, and sees nothing to catch up on.
 - **It may not notice that others have reused its numbers.** After a backup is put back, it's refused as `:ahead` only until the database reaches its revision again.
 
-Either way, it can give wrong answers to visits, and can save a change for a slug that's someone else's, after which no server can start.
+Either way, it can give wrong answers, and can save a change that clashes with the saved ones, such as for a slug that's someone else's. No server can start after that.
 
 **Losing the newest changes can't be noticed.** What's left is a whole history, only shorter, so their slugs could go to someone else. A change has to be safely stored before its slug is published.
 
@@ -168,7 +168,7 @@ A slug is words of `a` to `z` and `0` to `9`, joined by single hyphens.
 - Accents, apostrophes and invisible characters are dropped, and styled letters such as ﬁ, 𝐁 and Ｗ become plain ones. So do the alphabets in circles, boxes and brackets, such as Ⓐ and 🅰.
 - Spaces, punctuation and symbols, emoji among them, separate words. That includes signs such as ™, ℃ and ㋐.
 - Any other character, such as ß, ø or 東, needs an entry. Without one the title is refused, unless you pass `unknown: :skip` to leave such characters out.
-- Numbers are kept apart where their style changes or a character is left out, so "10⁶" gives `10-6`, "1½" gives `1-1-2`, and "1月15日" gives `1-15` with `:skip`.
+- Numbers are kept apart where their style changes or a character is left out, so "10⁶" gives `10-6`, "1½" gives `1-1-2`, and "1月15日" gives `1-15` with `:skip`. That doesn't cover Roman numerals, or digits within an entry of several characters.
 
 The words are cut at the limit, which gives the *stem*. If that's reserved or someone else's, it gets the lowest free number from 2 up, and is shortened to make room. With a limit of 4, "News" gives `news`, `ne-2` and so on to `n-99`, and is then refused.
 
@@ -215,9 +215,9 @@ They don't cover your database, or the steps above by which servers share it. A 
 Four things are checked at run time. Passing a limit below 1 panics, and so does building a `Checkpoint` with a negative revision, so test one that comes from a setting or a table. `assign` and `propose` panic if a stem's number would reach 10^18. They and `apply` panic if the revision would pass the largest Int.
 
 ## What's only tested
-- Which words a title is spelled as, which titles can't be spelled, and which tables are refused. tests/spelling_model.tests compares spelling with a plain model, and spelling.tests tries Unicode's letters, accents and numerals.
+- Which words a title is spelled as, which titles can't be spelled, and which tables are refused. tests/spelling_model.tests compares spelling with a plain model, and spelling.tests tries Unicode's letters, accents, voiced kana and numerals. tests/flags.tests generates runs of flags.
 - That a whole run of requests gets the right answers across restores, checkpoints, replays and calls of `reserve`, while the reserved words, the limit and the table change. tests/model.tests compares this with a plain model.
-- The steps for starting up, publishing and throwing changes away. demo/main.tests tries them in a few fixed cases.
+- The steps by which servers share a database. demo/main.tests runs three servers through generated steps, and checks their answers to visits. It also checks that no save loses a slug or leaves a gap, even after a backup is put back.
 - Owners that are variants, lists or optionals.
 - Writing rows, changes and checkpoints as JSON or bytes, the order of a snapshot's rows, and which defect a bad row is refused for.
 - Which fault a bad change or list is refused for, and which number it names. tests/catch_up_model.tests compares these with a plain model.

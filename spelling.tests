@@ -107,6 +107,11 @@ test "one number stays whole, and keeps the letters beside it" {
   expect spelled("3ø a東4", unknown: :skip) == "3-a4"
 }
 
+test "Roman numerals, and digits within an entry of several characters, aren't kept apart" {
+  expect spelled("2024Ⅱ", [("Ⅱ", "2")]) == "20242"
+  expect spelled("CO₂2030", [("CO₂", "co2")]) == "co22030"
+}
+
 test "in all of Unicode, a numeral joins another only if they're digits of one style" {
   speller = Speller.new([], :refuse)
   var numerals: List<(Char, Text)> = [('7', "7")]
