@@ -1,8 +1,4 @@
 # Notes
-## Open questions
-- **Should saved data open if a reserved word's new spelling is someone's slug?** A site that reserves "ｶﾞｲﾄﾞ" could have issued `gaido` under an earlier version. The ticket says that saved data still opens, but an issued slug is never reserved (rule 3). So here the data is refused, as `:reserved`, until the word leaves the site's list or is replaced by its old spelling.
-- **Does "an entry for a flag matches only that flag" go beyond flag letters?** The ticket's fault and cases are all pairs of flag letters, so rule 21 is about those. An entry for the plain 🏴 or 🏳 still matches the start of a flag that's built on it, such as Scotland's or the rainbow, unless that has its own.
-
 ## What must always hold
 1. Every slug ever issued leads, in one step, to its original owner and that owner's current slug.
 2. No slug ever passes to someone else.
@@ -24,7 +20,7 @@
 18. Reserving a word that has ever been issued is refused, naming the slug, and nothing changes.
 19. No save, of a change or a checkpoint, loses a saved slug or leaves a gap in the saved history, however far behind or ahead its server is.
 20. Unless it ran on through a move from a snapshot or a return to a backup, no server answers "not found" for an address that the database holds, or redirects to one that isn't current.
-21. An entry for a flag matches only that flag, and one for a full-width katakana also covers its half-width form, unless that has its own.
+21. An entry for a pair of flag letters matches only that flag, and one for a full-width katakana also covers its half-width form, unless that has its own.
 
 ## Other rules
 - An owner can't be deleted. The application knows which of its owners are gone.

@@ -134,6 +134,8 @@ Either way, it can give wrong answers, and can save a change that clashes with t
 
 `assign` uses up a number without giving you its change, so a site that saves changes shouldn't call it. To change the rules, other than by reserving a word, restore a checkpoint under the new ones, since a snapshot would start the numbers again.
 
+A new table or a new version of the package respells reserved words too, and saved data is refused, as `:reserved`, if a word's new spelling has been issued. Take that word off the list, or list its old spelling instead.
+
 ### Why a change is refused
 A `ChangeError` has a `number` and a `fault`. Titles aren't spelled again, so changes replay under any rules that allow their slugs.
 
@@ -164,7 +166,7 @@ The word is read just as those in `Rules.new` are. One that's already reserved, 
 A slug is words of `a` to `z` and `0` to `9`, joined by single hyphens.
 - Your table comes first, and its longest match wins. An entry may have several characters, as `("c++", "cpp")` does, and case doesn't matter. An entry for `ü` also covers it with more accents, as in `ǜ`.
 - An entry for a katakana covers its half-width form, unless that has its own. One for a letter such as ガ or パ covers the letter and its mark, each in either width, as in "ｶﾞ".
-- Flag letters pair off from the left, so an entry for 🇺🇸 doesn't match the middle of 🇦🇺🇸🇬. An entry for a single flag letter matches it in either half of a flag.
+- Flag letters pair off from the left, so an entry for 🇺🇸 doesn't match the middle of 🇦🇺🇸🇬. An entry for a single flag letter matches it in either half of a flag. An entry for the plain 🏳 or 🏴 also matches the start of a flag that's built on it, such as the rainbow or Scotland's, unless that has its own.
 - Accents, apostrophes and invisible characters are dropped, and styled letters such as ﬁ, 𝐁 and Ｗ become plain ones. So do the alphabets in circles, boxes and brackets, such as Ⓐ and 🅰.
 - Spaces, punctuation and symbols, emoji among them, separate words. That includes signs such as ™, ℃ and ㋐.
 - Any other character, such as ß, ø or 東, needs an entry. Without one the title is refused, unless you pass `unknown: :skip` to leave such characters out.
