@@ -5,6 +5,10 @@ test "a stem is the title's words, cut to the limit" {
   expect Rules.new(60).stem("?!") fails :empty_title
 }
 
+test "a character with no transliteration refuses the title, even beyond the limit" {
+  expect Rules.new(4).stem("News Ж") fails :no_transliteration('ж')
+}
+
 test "a word is reserved however it's written" {
   rules = Rules.new(60, reserved: ["Admin", "Sign In", "café", "管理"])
   expect rules.is_reserved(each("admin", "sign-in", "cafe"))

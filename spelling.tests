@@ -283,6 +283,43 @@ test "nor are they by a longer entry, or after one that ends inside a flag" {
   expect spelled("Go 🇦🇺🇸🇬", table) == "go"
 }
 
+test "an entry for a plain flag matches the start of one that's built on it, unless that's listed" {
+  white = "\u{1f3f3}"
+  rainbow = "\u{1f3f3}\u{fe0f}\u{200d}\u{1f308}"
+  expect spelled("Go {rainbow}", [(white, "white")]) == "go-white"
+
+  table = [(white, "white"), (rainbow, "pride")]
+  expect spelled("Go {rainbow}", table) == "go-pride"
+  expect spelled("Go {white}", table) == "go-white"
+}
+
+test "an empty entry joins the numbers around it, and a space keeps them apart" {
+  expect spelled("2024年1月15日", [("年", ""), ("月", ""), ("日", "")]) == "2024115"
+  expect spelled("2024年1月15日", [("年", " "), ("月", " "), ("日", " ")]) == "2024-1-15"
+}
+
+test "an entry for punctuation, or of several characters, covers only the form that's listed" {
+  table = [("'", "-"), ("&", " and "), ("c++", "cpp")]
+  expect spelled("l'été", table) == "l-ete"
+  expect spelled("l\u{2019}été", table) == "lete"
+  expect spelled("R\u{ff06}D", table) == "r-d"
+  expect spelled("Ｃ＋＋ Guide", table) == "c-guide"
+}
+
+test "an acute accent by itself isn't an apostrophe, and an apostrophe doesn't part numbers" {
+  expect spelled("Don\u{b4}t") == "don-t"
+  expect spelled("5'11") == "511"
+}
+
+test "an entry for a rare letter also covers the letter that it folds to" {
+  expect spelled("kit", [("\u{212a}", "kelvin")]) == "kelvinit"
+}
+
+test "if both of a letter's accents have entries, the one that Unicode puts first wins" {
+  expect spelled("ậ", [("ạ", "x"), ("â", "y")]) == "x"
+  expect spelled("ậ", [("â", "y")]) == "y"
+}
+
 test "a letter with no transliteration is refused, or skipped on request" {
   expect spelled("Straße") fails Unspellable { char: 'ß' }
   expect spelled("ᴀdmin") fails Unspellable { char: 'ᴀ' }

@@ -170,6 +170,34 @@ test "a server that's ahead of a backup stores and publishes nothing" {
   expect db.changes.keys() == [1, 2]
 }
 
+test "a server that's ahead of a backup answers visits from what it knows, until it starts again" {
+  var db = Database {}, server = new_server(db)
+  _ = save_title(edit server.articles, edit db, 1, "One")
+  backup = db
+  _ = save_title(edit server.articles, edit db, 1, "Two")
+  db = copy backup
+  expect respond(edit server, db, "two") == "article 1"
+  expect respond(edit server, db, "one") == "redirect to /two"
+
+  server = new_server(db)
+  expect respond(edit server, db, "one") == "article 1"
+  expect respond(edit server, db, "two") == "not found"
+}
+
+test "a server whose word another has issued publishes nothing until it starts again" {
+  var db = Database {}, a = new_server(db), b = new_server(db)
+  a.articles.reserve("shop")
+  expect save_title(edit b.articles, edit db, 1, "Shop") == "shop"
+  expect respond(edit a, db, "shop") == "unavailable"
+  expect (save_title(edit a.articles, edit db, 2, "Two") catch e { "{e}" })
+    == "change 1 has a slug that is reserved"
+  expect respond(edit b, db, "two") == "not found"
+
+  a = new_server(db)
+  expect respond(edit a, db, "shop") == "article 1"
+  expect save_title(edit a.articles, edit db, 2, "Two") == "two"
+}
+
 test "a server that's ahead says so" {
   var db = Database {}, backup = Database {}, server = new_server(db), stdout = FakeStdout.new()
   _ = save_title(edit server.articles, edit db, 1, "One")

@@ -1,6 +1,6 @@
 import bytes
 import json
-import slugs { Change, ChangeError, Fault, Proposal, Registry, Rules }
+import slugs { Change, ChangeError, Fault, Proposal, Registry, Row, Rules }
 import ./site { change_for, history, new_site }
 
 test "a proposal holds its slug for nobody" {
@@ -52,6 +52,14 @@ test "a proposal takes effect when its change is applied" {
   expect pages.assign(1, "CAFE hours!") == "cafe-hours"
   expect pages.assign(1, "!!!") fails :empty_title
   expect pages.revision == 1
+}
+
+test "a change that names its owner's current slug only raises the revision" {
+  var pages = Registry<Int>.new(Rules.new(60))
+  expect pages.assign(1, "News") == "news"
+  pages.apply(Change { number: 2, owner: 1, slug: "news" })
+  expect pages.revision == 2
+  expect pages.snapshot() == [Row { slug: "news", owner: 1, is_current: true }]
 }
 
 test "changes are numbered in turn" {
