@@ -22,7 +22,7 @@ fn main() {
   }
 }
 ```
-That example saves everything at once. A site should [save one change at a time](#saving-one-change-at-a-time), as demo/main.stet does.
+That example saves everything at once. A site should [save one change at a time](#saving-one-change-at-a-time), as demo/server.stet does.
 
 | Call | What it does |
 |-|-|
@@ -45,66 +45,8 @@ That example saves everything at once. A site should [save one change at a time]
 A registry is a value in memory, and saving it is up to you. Save a new slug before you publish it. If you save a snapshot, keep every row, with its `in_place_of`. `restore` can't tell that a redirect's row has been lost, and that slug could then go to someone else.
 
 ## Saving one change at a time
-A `Change` has a `number`, which is the revision that it leads to, an `owner`, a `slug` and an optional `in_place_of`. Save all four, as JSON, as bytes or as one row of a table. Here `db` is your database, and demo/database.stet stands in for one.
+A `Change` has a `number`, which is the revision that it leads to, an `owner`, a `slug` and an optional `in_place_of`. Save all four, as JSON, as bytes or as one row of a table. demo/server.stet has the steps to copy, and demo/database.stet stands in for your database.
 
-```stet
-fn start_up(db: Database, take rules: Rules) -> Registry<Int> {
-  var articles = match db.load_checkpoint() {
-    some(checkpoint) => Registry<Int>.restore_checkpoint(rules, checkpoint)
-    none => Registry<Int>.new(rules)
-  }
-
-  articles.catch_up(db.changes_after(articles.revision))
-  articles
-}
-
-fn refresh(edit articles: Registry<Int>, db: Database) {
-  articles.catch_up(db.changes_after(articles.revision)) catch ChangeError { fault: :missing, .. } {
-    articles = start_up(db, copy articles.rules)
-  }
-}
-
-// Returns the article's slug, once it's safe to publish.
-fn save_title(edit articles: Registry<Int>, edit db: Database, id: Int, title: Str) -> Text {
-  loop {
-    refresh(edit articles, db)
-    if articles.revision > db.revision() { fail SaveError.ahead }
-    proposal = articles.propose(id, title)
-    change = proposal.change else return proposal.slug
-    db.save(change) catch SaveError.number_taken { continue }
-    articles.apply(change)
-    return proposal.slug
-  }
-}
-
-// `is_stuck` says that its rules forbid a saved slug, which only a restart can mend. Trying again
-// would have it read the whole checkpoint for each visit.
-data Server { articles: Registry<Int>, is_stuck: Bool = false }
-
-// Returns whether the server now has everything that was saved.
-fn try_refresh(edit server: Server, db: Database) -> Bool {
-  if server.is_stuck { return false }
-  refresh(edit server.articles, db) catch e {
-    Log.line("can't catch up: {e}")
-    server.is_stuck = e is ChangeError { fault: :bad_slug(:reserved | :too_long), .. }
-      or e is RestoreError { defect: :reserved | :too_long, .. }
-    return false
-  }
-
-  true
-}
-
-fn respond(edit server: Server, db: Database, slug: Str) -> Text {
-  // A slug's owner never changes, but a redirect or a "not found" can go out of date.
-  is_up_to_date = try_refresh(edit server, db)
-  match server.articles.resolve(slug) {
-    some(target) if target.is_redirect and is_up_to_date => "redirect to /{target.current}"
-    some(target) => "article {target.owner}"
-    none if is_up_to_date => "not found"
-    none => "unavailable"
-  }
-}
-```
 - **Starting up.** Restore the latest checkpoint, if there is one, and catch up on the changes since.
 - **Publishing.** Catch up, propose, save, apply, and only then publish. To preview an address, just propose. That holds the slug for nobody.
 - **Answering a visit.** Catch up first, every time, since another server may have published or renamed the article.
@@ -151,9 +93,8 @@ A `ChangeError` has a `number` and a `fault`. Titles aren't spelled again, so ch
 
 ## Reserving a word while the site runs
 ```stet
-refresh(edit articles, db)  // Another server may have issued the word.
-articles.reserve("shop")
-Console.print(save_title(edit articles, edit db, 8, "Shop"))  // shop-2
+server.reserve(db, "shop")  // This catches up first, since another server may have issued the word.
+Console.print(server.save_title(edit db, 8, "Shop"))  // shop-2
 ```
 The word is read just as those in `Rules.new` are. One that's already reserved, or could never be a slug, is harmless. A change with that slug is refused from then on, even if it was proposed earlier, so don't reserve between saving a change and applying it. There's no call to release a word.
 
@@ -219,7 +160,7 @@ Four things are checked at run time. Passing a limit below 1 panics, and so does
 ## What's only tested
 - Which words a title is spelled as, which titles can't be spelled, and which tables are refused. tests/spelling_model.tests compares spelling with a plain model, and spelling.tests tries Unicode's letters, accents, voiced kana and numerals. tests/flags.tests generates runs of flags.
 - That a whole run of requests gets the right answers across restores, checkpoints, replays and calls of `reserve`, while the reserved words, the limit and the table change. tests/model.tests compares this with a plain model.
-- The steps by which servers share a database. demo/main.tests runs three servers through generated steps, and checks their answers to visits. It also checks that no save loses a slug or leaves a gap, even after a backup is put back.
+- The steps by which servers share a database. demo/server.tests runs three servers through generated steps, and checks their answers to visits. It also checks that no save loses a slug or leaves a gap, even after a backup is put back.
 - Owners that are variants, lists or optionals.
 - Writing rows, changes and checkpoints as JSON or bytes, the order of a snapshot's rows, and which defect a bad row is refused for.
 - Which fault a bad change or list is refused for, and which number it names. tests/catch_up_model.tests compares these with a plain model.
