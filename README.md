@@ -45,7 +45,7 @@ That example saves everything at once. A site should [save one change at a time]
 A registry is a value in memory, and saving it is up to you. Save a new slug before you publish it. If you save a snapshot, keep every row, with its `in_place_of`. `restore` can't tell that a redirect's row has been lost, and that slug could then go to someone else.
 
 ## Saving one change at a time
-A `Change` has a `number`, which is the revision that it leads to, an `owner`, a `slug` and an optional `in_place_of`. Save all four, as JSON, as bytes or as one row of a table. demo/server.stet has the steps to copy, and demo/database.stet stands in for your database.
+A `Change` has a `number`, which is the revision that it leads to, an `owner`, a `slug` and an optional `in_place_of`. Save all four, as JSON, as bytes or as one row of a table. demo/server.stet has the steps to copy, demo/storage.stet says what they need of your database, and demo/database.stet has the checks that it has to make.
 
 - **Starting up.** Restore the latest checkpoint, if there is one, and catch up on the changes since.
 - **Publishing.** Catch up, propose, save, apply, and only then publish. To preview an address, just propose. That holds the slug for nobody.

@@ -1,74 +1,57 @@
-// Stands in for the database that a site's servers share.
+// A database in memory. A real one has to make the same checks before it saves.
 import json
 import slugs { Change, Checkpoint }
-
-pub type ArticleId = Int
-pub type SaveError = unavailable | number_taken | not_newer | ahead | parted
-
-pub SaveError is Shown {
-  fn text(self) -> Text {
-    match self {
-      :unavailable => "the database is unavailable"
-      :number_taken => "another change has taken that number"
-      :not_newer => "the stored checkpoint is at least as new"
-      :ahead => "the server is ahead of the database, and has to start again"
-      :parted => "the checkpoint's slugs aren't those that were saved up to its revision"
-    }
-  }
-}
+import ./storage { ArticleId, SaveError, Storage }
 
 pub data Database {
   checkpoint: Text? = none,
   // Each change's JSON, by its number, and in that order.
   changes: Map<Int, Text> = Map(),
-  // The demo sets these to make the next save fail, or lose to another server's.
-  is_down: Bool = false,
-  rival: Change<ArticleId>? = none,
 }
 
-// How far the saved history goes. The newest change is never thrown away.
-pub fn Database.revision(self) -> Int {
-  if @changes.is_empty() { return @load_checkpoint()?.revision else 0 }
-  @changes.key_at(@changes.size - 1)
-}
+pub Database is Storage {
+  // The newest change is never thrown away.
+  fn revision(self) -> Int {
+    if @changes.is_empty() { return @load_checkpoint()?.revision else 0 }
+    @changes.key_at(@changes.size - 1)
+  }
 
-// A real database has to check and write in one transaction, here and in `save_checkpoint`.
-pub fn Database.save(edit self, change: Change<ArticleId>) {
-  if @is_down { fail SaveError.unavailable }
-  if @rival.take() is some(rival) and rival.number == @revision() + 1 {
-    @changes[rival.number] = json.encode(rival)
+  // Every visit asks this, so it starts from the newest change and doesn't search the older ones.
+  fn changes_after(self, revision: Int) -> List<Change<ArticleId>> {
+    var newer = List<Change<ArticleId>>()
+    for at in reverse 0..@changes.size {
+      if @changes.key_at(at) <= revision { break }
+      newer.push(json.decode<Change<ArticleId>>(@changes.value_at(at)))
+    }
+
+    newer.reverse()
+    newer
+  }
+
+  fn load_checkpoint(self) -> Checkpoint<ArticleId>? {
+    json.decode<Checkpoint<ArticleId>>(try @checkpoint)
   }
 
   // A unique key isn't enough, since a slow server could reuse a number that was thrown away, and
   // one that's ahead of a backup would leave a gap.
-  next = @revision() + 1
-  if change.number < next { fail SaveError.number_taken }
-  if change.number > next { fail SaveError.ahead }
-  @changes[change.number] = json.encode(change)
-}
-
-// Every visit asks this, so it starts from the newest change and doesn't search the older ones.
-pub fn Database.changes_after(self, revision: Int) -> List<Change<ArticleId>> {
-  var newer = List<Change<ArticleId>>()
-  for at in reverse 0..@changes.size {
-    if @changes.key_at(at) <= revision { break }
-    newer.push(json.decode<Change<ArticleId>>(@changes.value_at(at)))
+  fn save(edit self, change: Change<ArticleId>) {
+    next = @revision() + 1
+    if change.number < next { fail SaveError.number_taken }
+    if change.number > next { fail SaveError.ahead }
+    @changes[change.number] = json.encode(change)
   }
 
-  newer.reverse()
-  newer
-}
+  // The checkpoint's own change is kept, which shows `save` and the other servers how far it got.
+  fn save_checkpoint(edit self, checkpoint: Checkpoint<ArticleId>) {
+    if checkpoint.revision > @revision() { fail SaveError.ahead }
 
-// The checkpoint's own change is kept, which shows `save` and the other servers how far it got.
-pub fn Database.save_checkpoint(edit self, checkpoint: Checkpoint<ArticleId>) {
-  if checkpoint.revision > @revision() { fail SaveError.ahead }
+    // An empty database takes any rows, which is how a site moves over from a snapshot.
+    is_empty = @checkpoint is none and @changes.is_empty()
+    if not is_empty { @check_replacement(checkpoint) }
 
-  // An empty database takes any rows, which is how a site moves over from a snapshot.
-  is_empty = @checkpoint is none and @changes.is_empty()
-  if not is_empty { @check_replacement(checkpoint) }
-
-  @checkpoint = json.encode(checkpoint)
-  @changes.retain((number, _) => number >= checkpoint.revision)
+    @checkpoint = json.encode(checkpoint)
+    @changes.retain((number, _) => number >= checkpoint.revision)
+  }
 }
 
 // Fails unless a checkpoint can stand for the stored one and the changes up to its own revision,
@@ -90,8 +73,4 @@ fn Database.check_replacement(self, checkpoint: Checkpoint<ArticleId>) {
 
 fn slugs_and_owners(checkpoint: Checkpoint<ArticleId>) -> Set<(Text, ArticleId)> {
   Set.of(checkpoint.rows.map(row => (row.slug, row.owner)))
-}
-
-pub fn Database.load_checkpoint(self) -> Checkpoint<ArticleId>? {
-  json.decode<Checkpoint<ArticleId>>(try @checkpoint)
 }

@@ -1,8 +1,9 @@
 // Tells the story of a publishing site that gives its articles addresses. The steps that a real
 // site should copy are in server.stet.
 import slugs { AlreadyIssued, Refusal, Rules }
-import ./database { ArticleId, Database, SaveError }
 import ./server { Server }
+import ./staged { StagedDatabase }
+import ./storage { ArticleId, SaveError }
 
 pub fn site_rules(reserved: [Str] = ["admin", "new", "search"]) -> Rules {
   Rules.new(max_length: 24, reserved: reserved, transliterations: [
@@ -12,7 +13,7 @@ pub fn site_rules(reserved: [Str] = ["admin", "new", "search"]) -> Rules {
   ])
 }
 
-fn publish(edit server: Server, edit db: Database, id: ArticleId, title: Str) {
+fn publish(edit server: Server, edit db: StagedDatabase, id: ArticleId, title: Str) {
   slug = server.save_title(edit db, id, title) catch e {
     return match e {
       Refusal(refusal) => Console.print("article {id} can't be called \"{title}\": {refusal}")
@@ -26,7 +27,7 @@ fn publish(edit server: Server, edit db: Database, id: ArticleId, title: Str) {
   Console.print("article {id} is \"{title}\", at /{slug}")
 }
 
-fn take_checkpoint(server: Server, edit db: Database) {
+fn take_checkpoint(server: Server, edit db: StagedDatabase) {
   revision = server.articles.revision
   server.save_checkpoint(edit db) catch SaveError(e) {
     return Console.print("checkpoint {revision} wasn't kept: {e}")
@@ -35,7 +36,7 @@ fn take_checkpoint(server: Server, edit db: Database) {
   Console.print("checkpoint {revision} was kept")
 }
 
-fn add_section(edit server: Server, db: Database, word: Str) {
+fn add_section(edit server: Server, db: StagedDatabase, word: Str) {
   server.reserve(db, word) catch AlreadyIssued(e) {
     return Console.print("/{word} can't be reserved: {e}")
   }
@@ -43,12 +44,12 @@ fn add_section(edit server: Server, db: Database, word: Str) {
   Console.print("/{word} is reserved")
 }
 
-fn visit(edit server: Server, db: Database, slug: Str) {
+fn visit(edit server: Server, db: StagedDatabase, slug: Str) {
   Console.print("GET /{slug}: {server.respond(db, slug)}")
 }
 
 fn main() {
-  var db = Database {}
+  var db = StagedDatabase {}
   rules = site_rules()
   var first = Server.start(db, rules)
   var second = Server.start(db, rules)

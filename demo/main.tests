@@ -37,7 +37,7 @@ test "addresses survive renames, a failed save, a lost race, a new section and a
 }
 
 test "a server that's ahead says so" {
-  var db = Database {}, backup = Database {}, stdout = FakeStdout.new()
+  var db = StagedDatabase {}, backup = StagedDatabase {}, stdout = FakeStdout.new()
   var server = Server.start(db, site_rules())
   _ = server.save_title(edit db, 1, "One")
   with Console = edit stdout {

@@ -1,6 +1,6 @@
 // The steps that each of a site's servers takes. This is the file to copy.
 import slugs { ChangeError, Registry, RestoreError, Rules }
-import ./database { ArticleId, Database, SaveError }
+import ./storage { ArticleId, SaveError, Storage }
 
 pub type Server {
   pub readonly articles: Registry<ArticleId>,
@@ -9,13 +9,13 @@ pub type Server {
   is_stuck: Bool = false,
 }
 
-pub fn Server.start(db: Database, take rules: Rules) -> Server {
+pub fn Server.start(db: any Storage, take rules: Rules) -> Server {
   Server { articles: load_articles(db, rules) }
 }
 
 // Returns the article's slug, once it's safe to publish. If the save fails, the registry hasn't
 // moved on, so there's nothing to undo.
-pub fn Server.save_title(edit self, edit db: Database, id: ArticleId, title: Str) -> Text {
+pub fn Server.save_title(edit self, edit db: any Storage, id: ArticleId, title: Str) -> Text {
   loop {
     @refresh(db)
 
@@ -23,18 +23,16 @@ pub fn Server.save_title(edit self, edit db: Database, id: ArticleId, title: Str
     if @articles.revision > db.revision() { fail SaveError.ahead }
     proposal = @articles.propose(id, title)
     change = proposal.change else return proposal.slug
-    db.save(change) catch SaveError.number_taken {
-      Console.print("article {id} lost the race for change {change.number}, at /{change.slug}")
-      continue
-    }
 
+    // If another server has won the race for this number, catch up and propose again.
+    db.save(change) catch SaveError.number_taken { continue }
     @articles.apply(change)
     return proposal.slug
   }
 }
 
 // Answers a visit to an address.
-pub fn Server.respond(edit self, db: Database, slug: Str) -> Text {
+pub fn Server.respond(edit self, db: any Storage, slug: Str) -> Text {
   // A slug's owner never changes, but a redirect or a "not found" can go out of date.
   is_up_to_date = @try_refresh(db)
   match @articles.resolve(slug) {
@@ -46,19 +44,19 @@ pub fn Server.respond(edit self, db: Database, slug: Str) -> Text {
 }
 
 // It catches up first, since another server may have issued the word.
-pub fn Server.reserve(edit self, db: Database, word: Str) {
+pub fn Server.reserve(edit self, db: any Storage, word: Str) {
   @refresh(db)
   @articles.reserve(word)
 }
 
 // Lets the database throw away the changes before this server's revision.
-pub fn Server.save_checkpoint(self, edit db: Database) {
+pub fn Server.save_checkpoint(self, edit db: any Storage) {
   db.save_checkpoint(@articles.checkpoint())
 }
 
 // A gap means that this server is so far behind that it needs the checkpoint. It keeps its own
 // rules, which have the words that were reserved since it started.
-fn Server.refresh(edit self, db: Database) {
+fn Server.refresh(edit self, db: any Storage) {
   changes = db.changes_after(@articles.revision)
   @articles.catch_up(changes) catch ChangeError { fault: :missing, .. } {
     @articles = load_articles(db, copy @articles.rules)
@@ -66,7 +64,7 @@ fn Server.refresh(edit self, db: Database) {
 }
 
 // Returns whether the server now has everything that was saved.
-fn Server.try_refresh(edit self, db: Database) -> Bool {
+fn Server.try_refresh(edit self, db: any Storage) -> Bool {
   if @is_stuck { return false }
   @refresh(db) catch e {
     Log.line("can't catch up: {e}")
@@ -79,7 +77,7 @@ fn Server.try_refresh(edit self, db: Database) -> Bool {
 }
 
 // If the newest changes had been lost, nothing here could notice.
-fn load_articles(db: Database, take rules: Rules) -> Registry<ArticleId> {
+fn load_articles(db: any Storage, take rules: Rules) -> Registry<ArticleId> {
   var articles = match db.load_checkpoint() {
     some(checkpoint) => Registry<ArticleId>.restore_checkpoint(rules, checkpoint)
     none => Registry<ArticleId>.new(rules)

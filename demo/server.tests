@@ -1,4 +1,5 @@
 import slugs { AlreadyIssued, Change, Checkpoint, Row }
+import ./database { Database }
 import ./main { site_rules }
 
 fn new_server(db: Database) -> Server { Server.start(db, site_rules()) }
