@@ -36,7 +36,7 @@ test "addresses survive renames, a failed save, a lost race, a new section and a
     """
 }
 
-test "a server that's ahead says so" {
+test "a server that's ahead of the database says so" {
   var db = StagedDatabase {}, backup = StagedDatabase {}, stdout = FakeStdout.new()
   var server = Server.start(db, site_rules())
   _ = server.save_title(edit db, 1, "One")

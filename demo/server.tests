@@ -1,61 +1,8 @@
-import slugs { AlreadyIssued, Change, Checkpoint, Row }
+import slugs { AlreadyIssued, Change, Checkpoint }
 import ./database { Database }
-import ./main { site_rules }
+import ./helpers { new_server }
 
-fn new_server(db: Database) -> Server { Server.start(db, site_rules()) }
-
-test "a slow server can't save a number that was thrown away" {
-  var db = Database {}, server = new_server(db)
-  stale = server.articles.propose(9, "News").change else panic("the owner is new")
-  for id in 1..=2 { _ = server.save_title(edit db, id, "News") }
-  server.save_checkpoint(edit db)
-  expect db.save(stale) fails :number_taken
-}
-
-test "a server that falls behind a checkpoint keeps the words that it has reserved" {
-  var db = Database {}, busy = new_server(db), idle = new_server(db)
-  busy.articles.reserve("shop")
-  idle.articles.reserve("shop")
-  for id in 1..=2 { _ = busy.save_title(edit db, id, "News") }
-  busy.save_checkpoint(edit db)
-  expect idle.save_title(edit db, 3, "Shop") == "shop-2"
-}
-
-test "a server has to start again without a word that another has issued meanwhile" {
-  var db = Database {}, early = new_server(db), late = new_server(db)
-  early.articles.reserve("shop")
-  expect late.save_title(edit db, 1, "Shop") == "shop"
-  expect late.articles.reserve("shop") fails AlreadyIssued { slug: "shop" }
-  expect early.refresh(db) fails ChangeError { number: 1, fault: :bad_slug(:reserved) }
-  expect new_server(db).articles.owner_of("shop") == 1
-}
-
-test "a late checkpoint loses no address" {
-  var db = Database {}, a = new_server(db), b = new_server(db)
-  _ = a.save_title(edit db, 1, "One")
-  _ = b.save_title(edit db, 2, "Two")
-  _ = b.save_title(edit db, 3, "Three")
-  b.save_checkpoint(edit db)
-  expect a.save_checkpoint(edit db) fails :not_newer
-
-  fresh = new_server(db)
-  expect fresh.articles.revision == 3
-  for at, slug in ["one", "two", "three"] { expect fresh.articles.owner_of(slug) == at + 1 }
-  expect a.save_title(edit db, 4, "Two") == "two-2"
-}
-
-fn checkpoint_from_snapshot() -> Checkpoint<ArticleId> {
-  rows = [Row<ArticleId> { slug: "news", owner: 1, is_current: true }]
-  Registry<ArticleId>.restore(site_rules(), rows).checkpoint()
-}
-
-test "an empty checkpoint doesn't replace one that was made from a snapshot" {
-  var db = Database {}
-  a = new_server(db)
-  db.save_checkpoint(checkpoint_from_snapshot())
-  expect a.save_checkpoint(edit db) fails :not_newer
-  expect new_server(db).articles.owner_of("news") == 1
-}
+// ## Answering visits
 
 test "a server finds what another has published or renamed" {
   var db = Database {}, a = new_server(db), b = new_server(db)
@@ -114,6 +61,42 @@ test "a server whose rules forbid a saved slug says so once, and stops trying to
   expect Log.line.calls.size == 1
 }
 
+// ## Reserving a word
+
+test "a server that falls behind a checkpoint keeps the words that it has reserved" {
+  var db = Database {}, busy = new_server(db), idle = new_server(db)
+  busy.articles.reserve("shop")
+  idle.articles.reserve("shop")
+  for id in 1..=2 { _ = busy.save_title(edit db, id, "News") }
+  busy.save_checkpoint(edit db)
+  expect idle.save_title(edit db, 3, "Shop") == "shop-2"
+}
+
+test "a server has to start again without a word that another has issued meanwhile" {
+  var db = Database {}, early = new_server(db), late = new_server(db)
+  early.articles.reserve("shop")
+  expect late.save_title(edit db, 1, "Shop") == "shop"
+  expect late.articles.reserve("shop") fails AlreadyIssued { slug: "shop" }
+  expect early.refresh(db) fails ChangeError { number: 1, fault: :bad_slug(:reserved) }
+  expect new_server(db).articles.owner_of("shop") == 1
+}
+
+test "a server whose word another has issued publishes nothing until it starts again" {
+  var db = Database {}, a = new_server(db), b = new_server(db)
+  a.articles.reserve("shop")
+  expect b.save_title(edit db, 1, "Shop") == "shop"
+  expect a.respond(db, "shop") == "unavailable"
+  expect (a.save_title(edit db, 2, "Two") catch e { "{e}" })
+    == "change 1 has a slug that is reserved"
+  expect b.respond(db, "two") == "not found"
+
+  a = new_server(db)
+  expect a.respond(db, "shop") == "article 1"
+  expect a.save_title(edit db, 2, "Two") == "two"
+}
+
+// ## After a backup is put back
+
 test "a server that's ahead of a backup stores and publishes nothing" {
   var db = Database {}, a = new_server(db)
   _ = a.save_title(edit db, 1, "One")
@@ -147,67 +130,7 @@ test "a server that's ahead of a backup answers visits from what it knows, until
   expect server.respond(db, "two") == "not found"
 }
 
-test "a server whose word another has issued publishes nothing until it starts again" {
-  var db = Database {}, a = new_server(db), b = new_server(db)
-  a.articles.reserve("shop")
-  expect b.save_title(edit db, 1, "Shop") == "shop"
-  expect a.respond(db, "shop") == "unavailable"
-  expect (a.save_title(edit db, 2, "Two") catch e { "{e}" })
-    == "change 1 has a slug that is reserved"
-  expect b.respond(db, "two") == "not found"
-
-  a = new_server(db)
-  expect a.respond(db, "shop") == "article 1"
-  expect a.save_title(edit db, 2, "Two") == "two"
-}
-
-test "a checkpoint can't lose a slug whose change reused one of its server's numbers" {
-  var db = Database {}, stale = new_server(db)
-  _ = stale.save_title(edit db, 1, "One")
-  db = Database {}
-
-  var fresh = new_server(db)
-  _ = fresh.save_title(edit db, 2, each("One", "Two"))
-  expect stale.save_checkpoint(edit db) fails :parted
-  expect db.checkpoint is none
-}
-
-test "nor can it lose a snapshot's rows, which its server never saw" {
-  var db = Database {}, early = new_server(db)
-  db.save_checkpoint(checkpoint_from_snapshot())
-  _ = early.save_title(edit db, 2, "Two")
-  expect early.save_checkpoint(edit db) fails :parted
-  expect new_server(db).articles.owner_of("news") == 1
-}
-
-test "nor can it lose a slug's first owner, after its server has issued the slug again" {
-  var db = Database {}, stale = new_server(db)
-  _ = stale.save_title(edit db, 1, "One")
-  db = Database {}
-
-  var fresh = new_server(db)
-  for title in ["Shop", "One"] { _ = fresh.save_title(edit db, 1, title) }
-  _ = stale.save_title(edit db, 2, "Shop")
-  expect stale.save_checkpoint(edit db) fails :parted
-}
-
-test "a snapshot is too late once a change has been saved" {
-  var db = Database {}, early = new_server(db)
-  _ = early.save_title(edit db, 2, "News")
-  expect db.save_checkpoint(checkpoint_from_snapshot()) fails :parted
-  expect new_server(db).articles.owner_of("news") == 2
-}
-
-test "a database that holds just a checkpoint carries on from its revision" {
-  var db = Database {
-    checkpoint: `{"revision":3,"row_count":1,"rows":[{"slug":"news","owner":1,"is_current":true}]}`,
-  }
-
-  var server = new_server(db)
-  expect server.save_title(edit db, 2, "News") == "news-2"
-  server.save_checkpoint(edit db)
-  expect db.changes.keys() == [4]
-}
+// ## Three servers that take generated steps
 
 // There are few of each, so that generated steps often meet.
 type ServerId = Int where 0 <= it <= 2
@@ -294,6 +217,8 @@ test "whatever three servers do, each of them and a new one find all that was pu
     for server in servers { expect_right_responses(server, db, history) }
   }
 }
+
+// ## Three servers that take reckless steps
 
 // Here servers run on through backups, and save without catching up, so they may be behind or
 // ahead, or have changes whose numbers were reused.
