@@ -1,21 +1,6 @@
 // Applies a list of changes, all or none.
 part of slugs
 
-// What the earlier changes in a list would add to the registry. With this, the whole list is
-// checked before any of it is applied, and the registry is never copied.
-data Pending<Owner: Key + Copy + Owned> {
-  issued: Map<Text, Grant<Owner>> = Map(),
-  // The stems for which `earlier_slug` would find a slug.
-  stems: Set<(Owner, Text)> = Set(),
-}
-
-fn Pending.add(edit self, change: Change<Owner>) {
-  Change { owner, slug, in_place_of, .. } = change
-  @issued[slug] = Grant { owner, in_place_of }
-  @stems.add((owner, slug))
-  if in_place_of is some(stem) { @stems.add((owner, stem)) }
-}
-
 // Applies the changes that come after the revision, or refuses the whole list. It may be in any
 // order, and may have copies, and changes that were applied before.
 pub fn Registry.catch_up(edit self, changes: [Change<Owner>]) fails ChangeError {

@@ -5,7 +5,7 @@ pub module
 
 must only panic explicitly
 
-part catch_up, changes, checkpoint, reserve, snapshot, proofs/replay
+part catch_up, changes, checkpoint, defect, fault, reserve, snapshot, proofs/alike, proofs/replay
 
 import bytes { Bytes }
 import json { Json }

@@ -13,17 +13,6 @@ pub data Row<Owner: Key + Copy + Owned> {
 pub Row<Owner: Json> is Json
 pub Row<Owner: Bytes<For>> is Bytes
 
-pub table Defect | message: Str {
-  malformed      | "isn't lower-case letters and digits joined by single hyphens"
-  too_long       | "is longer than max_length"
-  reserved       | "is reserved"
-  repeated       | "is listed twice"
-  repeated_stem  | "is for the same stem as another of its owner's slugs"
-  second_current | "is its owner's second current slug"
-  no_current     | "has an owner with no current slug"
-  wrong_stem     | "isn't a numbered form of the stem that it's in place of"
-}
-
 // The row that stopped a restore, and what's wrong with it.
 pub data RestoreError { slug: Text, defect: Defect }
 
@@ -126,37 +115,6 @@ pub fn Registry.restore(take rules: Rules, rows: [Row<Owner>]) -> Registry<Owner
   }
 
   Registry { rules, issued, current, numbered, numbering }
-}
-
-fn defect_of(slug: Str, rules: Rules) -> Defect? {
-  claim (result is none) == rules.allows(slug)
-
-  if not is_well_formed(slug) { return :malformed }
-  if slug.size > rules.max_length { return :too_long }
-  if rules.is_reserved(slug) { :reserved } else { none }
-}
-
-// Two registries that hold the same rows give the same answers, whatever their rules.
-internal proof fn same_rows_same_answers<Owner: Key + Copy + Owned>(
-  a: Registry<Owner>,
-  b: Registry<Owner>,
-  rows: [Row<Owner>],
-) {
-  require a.is_described_by(rows), b.is_described_by(rows)
-
-  claim every slug: Text { a.owner_of(slug) == b.owner_of(slug) }
-  claim every owner: Owner { a.slug_of(owner) == b.slug_of(owner) }
-  claim every owner: Owner {
-    every stem: Text { a.earlier_slug(owner, stem) == b.earlier_slug(owner, stem) }
-  }
-
-  claim if identical(a.rules, b.rules) and a.revision == b.revision { a.holds_same_as(b) }
-  claim if a.rules.means_same_as(b.rules) and a.revision == b.revision { a.means_same_as(b) }
-
-  prove every slug, grant in a.issued { b.issued.get(slug) == grant }
-  prove every slug, grant in b.issued { a.issued.get(slug) == grant }
-  prove every key, slug in a.numbered { b.numbered.get(key) == slug }
-  prove every key, slug in b.numbered { a.numbered.get(key) == slug }
 }
 
 // Whether the rows say exactly what the registry holds.

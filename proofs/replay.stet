@@ -155,17 +155,3 @@ internal proof fn replays_agree<Owner: Key + Copy + Owned>(
   prove every slug, grant in a.issued { b.issued.get(slug) == grant }
   prove every slug, grant in b.issued { a.issued.get(slug) == grant }
 }
-
-internal proof fn same_slugs_to_return_to<Owner: Key + Copy + Owned>(
-  a: Registry<Owner>,
-  b: Registry<Owner>,
-) {
-  require a.means_same_as(b)
-
-  claim every owner: Owner {
-    every stem: Text { a.earlier_slug(owner, stem) == b.earlier_slug(owner, stem) }
-  }
-
-  prove every key, slug in a.numbered { b.numbered.get(key) == slug }
-  prove every key, slug in b.numbered { a.numbered.get(key) == slug }
-}
