@@ -63,13 +63,7 @@ pub fn round_trip(registry: Registry<Int>) -> Registry<Int> {
     every slug: Text { result.resolve(slug) == registry.resolve(slug) }
   }
 
-  claim if succeeds {
-    every owner: Int {
-      every stem: Text {
-        result.earlier_slug(owner, stem) == registry.earlier_slug(owner, stem)
-      }
-    }
-  }
+  claim if succeeds { result.has_same_slugs_to_return_to(registry) }
 
   change_rules(registry, registry.rules)
 }
@@ -97,13 +91,7 @@ pub fn change_rules(registry: Registry<Int>, rules: Rules) -> Registry<Int> {
     every slug: Text { result.resolve(slug) == registry.resolve(slug) }
   }
 
-  claim if succeeds {
-    every owner: Int {
-      every stem: Text {
-        result.earlier_slug(owner, stem) == registry.earlier_slug(owner, stem)
-      }
-    }
-  }
+  claim if succeeds { result.has_same_slugs_to_return_to(registry) }
 
   rows = registry.snapshot()
   restored = Registry<Int>.restore(rules, rows)
@@ -168,27 +156,28 @@ pub fn propose_and_apply(edit registry: Registry<Int>, request: Request) -> Proo
   proof_only(expected == :granted(proposal.slug) and identical(registry, assigned))
 }
 
-// Registries that hold the same resolve every slug alike, however their words were reserved.
+// Registries that match, with equivalent rules, resolve every slug alike.
 pub proof fn resolve_alike(a: Registry<Int>, b: Registry<Int>, slug: Text) {
-  require a.means_same_as(b)
+  require a.matches_with_equivalent_rules(b)
 
   claim a.resolve(slug) == b.resolve(slug)
 }
 
-// They also answer a request alike, and then still hold the same, so this goes for any run of them.
+// They answer a request alike, and then still match, so this goes for any run of requests. If their
+// rules were identical, they still are.
 pub fn answer_alike(edit a: Registry<Int>, edit b: Registry<Int>, request: Request) -> Bool {
-  proved require a.means_same_as(b)
+  proved require a.matches_with_equivalent_rules(b)
 
-  claim result and a.means_same_as(b)
-  claim if (old a).holds_same_as(old b) { a.holds_same_as(b) }
+  claim result and a.matches_with_equivalent_rules(b)
+  claim if (old a).matches_with_identical_rules(old b) { a.matches_with_identical_rules(b) }
 
   proof slugs.same_slugs_to_return_to(a, b)
   answer(edit a, request) == answer(edit b, request)
 }
 
-// And they accept the same changes, and the same lists of them.
+// They accept the same changes, and the same lists of them.
 pub proof fn accept_alike(a: Registry<Int>, b: Registry<Int>, changes: [Change<Int>]) {
-  require a.means_same_as(b)
+  require a.matches_with_equivalent_rules(b)
 
   claim every change in changes { a.admits(change) == b.admits(change) }
   claim a.accepts(changes) == b.accepts(changes)
@@ -196,8 +185,8 @@ pub proof fn accept_alike(a: Registry<Int>, b: Registry<Int>, changes: [Change<I
   slugs.same_slugs_to_return_to(a, b)
 }
 
-// A new registry that receives a site's changes, in any order and with any copies, holds the same
-// as that site.
+// A new registry that receives a site's changes, in any order and with any copies, matches that
+// site, with identical rules.
 pub fn rebuild_from_nothing(
   rules: Rules,
   requests: [Request],
@@ -232,7 +221,7 @@ fn rebuild(
   requests: [Request],
   received: [Change<Int>],
 ) -> ProofOnly<Bool> {
-  proved require replica.holds_same_as(site) and site.has_applied(older)
+  proved require replica.matches_with_identical_rules(site) and site.has_applied(older)
 
   claim succeeds and result
 
@@ -244,7 +233,7 @@ fn rebuild(
   proof slugs.log_replays(old site, site, replica, older, saved, received)
   replica.catch_up(received)
   proof slugs.replays_agree(old replica, replica, site, received)
-  proof_only(replica.holds_same_as(site))
+  proof_only(replica.matches_with_identical_rules(site))
 }
 
 // Proposes and applies each request, and returns the changes.
@@ -296,7 +285,7 @@ pub fn reserve_as_if_listed(
   }
 
   longer = Rules.new(limit, words, table, unknown) catch _ { return proof_only(false) }
-  spec has_other_rules = not registry.rules.means_same_as(shorter)
+  spec has_other_rules = not registry.rules.is_equivalent_to(shorter)
   checkpoint = registry.checkpoint()
   is_accepted = try_reserve(edit registry, word)
   listed = Registry<Int>.restore_checkpoint(longer, checkpoint) catch _ {
@@ -304,7 +293,7 @@ pub fn reserve_as_if_listed(
   }
 
   proof slugs.same_rows_same_answers(registry, listed, checkpoint.rows)
-  proof_only(has_other_rules or (is_accepted and registry.means_same_as(listed)))
+  proof_only(has_other_rules or (is_accepted and registry.matches_with_equivalent_rules(listed)))
 }
 
 fn try_reserve(edit registry: Registry<Int>, word: Str) -> Bool {

@@ -107,6 +107,6 @@ internal spec fn Rules.makes_stems_as(self, other: Rules) -> Bool {
 }
 
 // Whether they also reserve the same slugs, in whatever order those were added.
-internal spec fn Rules.means_same_as(self, other: Rules) -> Bool {
+internal spec fn Rules.is_equivalent_to(self, other: Rules) -> Bool {
   @makes_stems_as(other) and every slug: Text { @is_reserved(slug) == other.is_reserved(slug) }
 }

@@ -238,14 +238,24 @@ spec fn Registry.keeps_earlier_slugs(self, before: Registry<Owner>) -> Bool {
   }
 }
 
-// Whether two registries have the same rules, revision, issued slugs and current slugs.
-internal spec fn Registry.holds_same_as(self, other: Registry<Owner>) -> Bool {
-  identical(@rules, other.rules) and @means_same_as(other)
+// Whether each owner would get the same slug back from both registries, for every stem.
+internal spec fn Registry.has_same_slugs_to_return_to(self, other: Registry<Owner>) -> Bool {
+  every owner: Owner {
+    every stem: Text {
+      @earlier_slug(owner, stem) == other.earlier_slug(owner, stem)
+    }
+  }
 }
 
-// The same, except that their words may have been reserved in different ways.
-internal spec fn Registry.means_same_as(self, other: Registry<Owner>) -> Bool {
-  @rules.means_same_as(other.rules)
+// Two registries match if they have the same revision, issued slugs and current slugs. Here their
+// rules are also the very same value.
+internal spec fn Registry.matches_with_identical_rules(self, other: Registry<Owner>) -> Bool {
+  identical(@rules, other.rules) and @matches_with_equivalent_rules(other)
+}
+
+// Here their rules need only be equivalent, so their words may have been reserved in other ways.
+internal spec fn Registry.matches_with_equivalent_rules(self, other: Registry<Owner>) -> Bool {
+  @rules.is_equivalent_to(other.rules)
     and @revision == other.revision
     and (every slug: Text { @issued.get(slug) == other.issued.get(slug) })
     and every owner: Owner { @slug_of(owner) == other.slug_of(owner) }

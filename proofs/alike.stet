@@ -11,12 +11,14 @@ internal proof fn same_rows_same_answers<Owner: Key + Copy + Owned>(
 
   claim every slug: Text { a.owner_of(slug) == b.owner_of(slug) }
   claim every owner: Owner { a.slug_of(owner) == b.slug_of(owner) }
-  claim every owner: Owner {
-    every stem: Text { a.earlier_slug(owner, stem) == b.earlier_slug(owner, stem) }
+  claim a.has_same_slugs_to_return_to(b)
+  claim if identical(a.rules, b.rules) and a.revision == b.revision {
+    a.matches_with_identical_rules(b)
   }
 
-  claim if identical(a.rules, b.rules) and a.revision == b.revision { a.holds_same_as(b) }
-  claim if a.rules.means_same_as(b.rules) and a.revision == b.revision { a.means_same_as(b) }
+  claim if a.rules.is_equivalent_to(b.rules) and a.revision == b.revision {
+    a.matches_with_equivalent_rules(b)
+  }
 
   prove every slug, grant in a.issued { b.issued.get(slug) == grant }
   prove every slug, grant in b.issued { a.issued.get(slug) == grant }
@@ -24,15 +26,14 @@ internal proof fn same_rows_same_answers<Owner: Key + Copy + Owned>(
   prove every key, slug in b.numbered { a.numbered.get(key) == slug }
 }
 
+// The slugs that owners return to follow from the issued ones.
 internal proof fn same_slugs_to_return_to<Owner: Key + Copy + Owned>(
   a: Registry<Owner>,
   b: Registry<Owner>,
 ) {
-  require a.means_same_as(b)
+  require a.matches_with_equivalent_rules(b)
 
-  claim every owner: Owner {
-    every stem: Text { a.earlier_slug(owner, stem) == b.earlier_slug(owner, stem) }
-  }
+  claim a.has_same_slugs_to_return_to(b)
 
   prove every key, slug in a.numbered { b.numbered.get(key) == slug }
   prove every key, slug in b.numbered { a.numbered.get(key) == slug }

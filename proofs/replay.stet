@@ -121,7 +121,9 @@ internal proof fn log_replays<Owner: Key + Copy + Owned>(
   log: [Change<Owner>],
   received: [Change<Owner>],
 ) {
-  require end.is_reached_by(log, start), start.has_applied(older), replica.holds_same_as(start)
+  require end.is_reached_by(log, start),
+    start.has_applied(older),
+    replica.matches_with_identical_rules(start)
   require every change in log { received.has(change) }
   require every change in received { log.has(change) or older.has(change) }
 
@@ -149,7 +151,7 @@ internal proof fn replays_agree<Owner: Key + Copy + Owned>(
   require has_no_conflict(changes), a.follows(start, changes), b.follows(start, changes)
   require every change in changes { change.number <= a.revision and change.number <= b.revision }
 
-  claim a.holds_same_as(b)
+  claim a.matches_with_identical_rules(b)
 
   prove a.revision == b.revision
   prove every slug, grant in a.issued { b.issued.get(slug) == grant }
