@@ -77,49 +77,6 @@ pub fn Registry.new(take rules: Rules) -> Registry<Owner> {
 // rename, and the old one becomes a redirect.
 pub fn Registry.assign(edit self, owner: Owner, title: Str) -> Text fails Refusal {
   claim terminates
-  claim if fails { identical(self, old self) }
-  claim identical(@rules, old @rules)
-  claim if succeeds { @rules.allows(result) }
-  claim if succeeds { @owner_of(result) == owner and @slug_of(owner) == result }
-  claim every slug: Text {
-    if (old self).owner_of(slug) is some(first) { @owner_of(slug) == first }
-  }
-
-  claim if succeeds {
-    every other: Text {
-      other == result or @owner_of(other) == (old self).owner_of(other)
-    }
-  }
-
-  claim every other: Owner {
-    other == owner or @slug_of(other) == (old self).slug_of(other)
-  }
-
-  claim @revision
-    == old @revision + if @slug_of(owner) == (old self).slug_of(owner) { 0 } else { 1 }
-
-  // No title gets a slug that's unrelated to it, whatever rows the registry was restored from.
-  claim if succeeds {
-    result == @rules.stem(title) or stands_for(result, @rules.stem(title))
-  }
-
-  // A new slug is in place of the title's stem, unless it's that stem. Old ones stay as they were.
-  claim if succeeds and (old self).owner_of(result) is none {
-    @issued.get(result) is some(grant) and match grant.in_place_of {
-      some(stem) => stem == @rules.stem(title) and stem != result
-      none => result == @rules.stem(title)
-    }
-  }
-
-  claim every slug, grant in old @issued { @issued.get(slug) == grant }
-
-  // The slug is remembered for this title, and so is every slug that was remembered before.
-  claim if succeeds { @earlier_slug(owner, @rules.stem(title)) == result }
-  claim every other: Owner {
-    every stem: Text {
-      if (old self).earlier_slug(other, stem) is some(slug) { @earlier_slug(other, stem) == slug }
-    }
-  }
 
   // A title that can be spelled gets the owner's earlier slug, or else its stem if that's free, or
   // else the lowest number that is. It's refused only if no number that fits is free. Any other
@@ -136,6 +93,19 @@ pub fn Registry.assign(edit self, owner: Owner, title: Str) -> Text fails Refusa
     }
   } else {
     fails :empty_title | :no_transliteration(_)
+  }
+
+  // No title gets a slug that's unrelated to it, whatever rows the registry was restored from.
+  claim if succeeds {
+    result == @rules.stem(title) or stands_for(result, @rules.stem(title))
+  }
+
+  // The slug is recorded, and nothing else changes.
+  claim if succeeds { @has_assigned(old self, owner, @rules.stem(title), result) }
+  claim if succeeds {
+    @differs_only_for(old self, owner, result)
+  } else {
+    identical(self, old self)
   }
 
   Proposal { slug, change } = @propose(owner, title)
@@ -163,6 +133,8 @@ pub fn Registry.owner_of(self, slug: Str) -> Owner? { @issued.get(slug)?.owner }
 
 // Returns an owner's current slug, or none if it has never had one.
 pub fn Registry.slug_of(self, owner: Owner) -> Text? { @current.get(owner) }
+
+// ## Helpers
 
 fn Registry.next_revision(self) -> Revision {
   @revision.checked_add(1) else panic("more changes have been made than a revision can count")
@@ -210,6 +182,8 @@ fn has_as_stem<Owner: Key + Copy + Owned>(
   issued.get(stem) is some(grant) and grant.owner == owner and grant.in_place_of is none
 }
 
+// ## The terms that claims use
+
 // This is `is_free` as a user would see it. They're kept apart so that one checks the other.
 internal spec fn Registry.is_available(self, slug: Str) -> Bool {
   @owner_of(slug) is none and not @rules.is_reserved(slug)
@@ -228,6 +202,37 @@ internal spec fn Registry.has_no_number_for(self, stem: Str) -> Bool {
   every slug: Text {
     if is_numbered_from(slug, stem, @rules.max_length) { not @is_available(slug) }
   }
+}
+
+// Whether a slug is allowed, is its owner's current one, and is what the owner gets back for a
+// stem. If it's new, it's in place of that stem, unless it is that stem.
+spec fn Registry.has_assigned(
+  self,
+  before: Registry<Owner>,
+  owner: Owner,
+  stem: Text,
+  slug: Text,
+) -> Bool {
+  @rules.allows(slug)
+    and @owner_of(slug) == owner
+    and @slug_of(owner) == slug
+    and @earlier_slug(owner, stem) == slug
+    and (before.owner_of(slug) is not none
+      or (@issued.get(slug) is some(grant) and match grant.in_place_of {
+        some(replaced) => replaced == stem and stem != slug
+        none => slug == stem
+      }))
+}
+
+// Whether the rules, the old grants and every other slug and owner are as they were before. The
+// revision has gone up by one if this owner's current slug has changed.
+spec fn Registry.differs_only_for(self, before: Registry<Owner>, owner: Owner, slug: Text) -> Bool {
+  identical(@rules, before.rules)
+    and @revision
+      == before.revision + (if @slug_of(owner) == before.slug_of(owner) { 0 } else { 1 })
+    and (every issued, grant in before.issued { @issued.get(issued) == grant })
+    and (every other: Text { other == slug or @owner_of(other) == before.owner_of(other) })
+    and every other: Owner { other == owner or @slug_of(other) == before.slug_of(other) }
 }
 
 spec fn Registry.keeps_earlier_slugs(self, before: Registry<Owner>) -> Bool {
