@@ -3,6 +3,8 @@ import ./slugs { Change, Refusal, Registry, Rules, Unknown }
 
 pub data Request { owner: Int, title: Text }
 
+// ## Issuing slugs
+
 // A slug can be put in an address as it is, and can't be read there as anything but one name. This
 // doesn't use `Rules.allows`, so it would catch a slip in that.
 pub proof fn slug_is_safe(registry: Registry<Int>, slug: Text) {
@@ -55,6 +57,8 @@ pub fn return_to_title(edit registry: Registry<Int>, first: Request, between: [R
   again == slug
 }
 
+// ## Snapshots and new rules
+
 // A snapshot can always be restored under its own rules. Every slug then leads where it did, and
 // every owner has the same slugs to return to.
 pub fn round_trip(registry: Registry<Int>) -> Registry<Int> {
@@ -74,12 +78,6 @@ pub fn answer_after_restore(edit registry: Registry<Int>, request: Request) -> B
 
   var restored = round_trip(registry)
   answer(edit restored, request) == answer(edit registry, request)
-}
-
-type Answer = granted(Text) | refused(Refusal)
-
-fn answer(edit registry: Registry<Int>, request: Request) -> Answer {
-  :granted(registry.assign(request.owner, request.title) catch e { return :refused(e) })
 }
 
 // New rules are accepted exactly when they allow every issued slug. Every slug then leads where it
@@ -141,20 +139,7 @@ pub fn stem_with_other_reserved_words(
   stem == (after.stem(title) catch _ { return false })
 }
 
-// Proposing gives a request's slug or refusal, and applying its change then leaves the very same
-// registry as the request would have.
-pub fn propose_and_apply(edit registry: Registry<Int>, request: Request) -> ProofOnly<Bool> {
-  claim succeeds and result
-
-  var assigned = copy registry
-  expected = answer(edit assigned, request)
-  proposal = registry.propose(request.owner, request.title) catch e {
-    return proof_only(expected == :refused(e) and identical(registry, assigned))
-  }
-
-  if proposal.change is some(change) { registry.apply(change) }
-  proof_only(expected == :granted(proposal.slug) and identical(registry, assigned))
-}
+// ## Registries that match
 
 // Registries that match, with equivalent rules, resolve every slug alike.
 pub proof fn resolve_alike(a: Registry<Int>, b: Registry<Int>, slug: Text) {
@@ -183,6 +168,23 @@ pub proof fn accept_alike(a: Registry<Int>, b: Registry<Int>, changes: [Change<I
   claim a.accepts(changes) == b.accepts(changes)
 
   slugs.same_slugs_to_return_to(a, b)
+}
+
+// ## Changes and checkpoints
+
+// Proposing gives a request's slug or refusal, and applying its change then leaves the very same
+// registry as the request would have.
+pub fn propose_and_apply(edit registry: Registry<Int>, request: Request) -> ProofOnly<Bool> {
+  claim succeeds and result
+
+  var assigned = copy registry
+  expected = answer(edit assigned, request)
+  proposal = registry.propose(request.owner, request.title) catch e {
+    return proof_only(expected == :refused(e) and identical(registry, assigned))
+  }
+
+  if proposal.change is some(change) { registry.apply(change) }
+  proof_only(expected == :granted(proposal.slug) and identical(registry, assigned))
 }
 
 // A new registry that receives a site's changes, in any order and with any copies, matches that
@@ -214,6 +216,105 @@ pub fn rebuild_from_checkpoint(
   rebuild(edit site, replica, older, since, received)
 }
 
+// A checkpoint is refused if any one of its rows is taken out.
+pub fn lose_row(registry: Registry<Int>, rules: Rules, at: Size) -> Bool {
+  claim result
+
+  var checkpoint = registry.checkpoint()
+  if at >= checkpoint.rows.size { return true }
+  _ = checkpoint.rows.remove(at)
+  _ = Registry<Int>.restore_checkpoint(rules, checkpoint) catch _ { return true }
+  false
+}
+
+// ## Reserving a word
+
+// Reserving the last of some words is the same as restoring a checkpoint under rules that list them
+// all, and is refused just when that is. The earlier words may have been reserved in either way.
+pub fn reserve_as_if_listed(
+  edit registry: Registry<Int>,
+  table: [(Str, Str)],
+  unknown: Unknown,
+  words: [Str],
+) -> ProofOnly<Bool> {
+  claim result
+
+  limit = registry.rules.max_length
+  word = words.last() else return proof_only(true)
+  shorter = Rules.new(limit, words[..words.size - 1], table, unknown) catch _ {
+    return proof_only(true)
+  }
+
+  longer = Rules.new(limit, words, table, unknown) catch _ { return proof_only(false) }
+  spec has_other_rules = not registry.rules.is_equivalent_to(shorter)
+  checkpoint = registry.checkpoint()
+  is_accepted = try_reserve(edit registry, word)
+  listed = Registry<Int>.restore_checkpoint(longer, checkpoint) catch _ {
+    return proof_only(has_other_rules or not is_accepted)
+  }
+
+  proof slugs.same_rows_same_answers(registry, listed, checkpoint.rows)
+  proof_only(has_other_rules or (is_accepted and registry.matches_with_equivalent_rules(listed)))
+}
+
+// Whatever word is given, no address breaks, no title is respelled, and the site can start again.
+pub fn reserve_any_word(edit registry: Registry<Int>, word: Str, title: Str) {
+  claim succeeds
+  claim every slug: Text { registry.resolve(slug) == (old registry).resolve(slug) }
+  claim if (old registry).rules.stem(title) returns stem { registry.rules.stem(title) == stem }
+
+  _ = try_reserve(edit registry, word)
+  _ = Registry<Int>.restore_checkpoint(registry.rules, registry.checkpoint())
+}
+
+// Once a word is accepted, no request puts anything at its address.
+pub fn stay_reserved(edit registry: Registry<Int>, word: Str, requests: [Request]) {
+  claim if succeeds { registry.resolve(word.lower_ascii()) is none }
+
+  registry.reserve(word)
+  for request in requests { _ = answer(edit registry, request) }
+}
+
+// ## Other types of owner
+
+pub data Page { site: Text, id: Int }
+
+// Generic code is proved for the types that the package gives it, so these add a text, a record and
+// a tuple to Int.
+pub fn with_text_owner(rules: Rules, owner: Text, title: Str) -> Bool {
+  claim if succeeds { result }
+
+  is_found_after_restore(rules, owner, title)
+    and is_found_after_change(rules, owner, title)
+    and is_found_after_reserving(rules, owner, title)
+}
+
+pub fn with_record_owner(rules: Rules, owner: Page, title: Str) -> Bool {
+  claim if succeeds { result }
+
+  is_found_after_restore(rules, owner, title)
+    and is_found_after_change(rules, owner, title)
+    and is_found_after_reserving(rules, owner, title)
+}
+
+pub fn with_tuple_owner(rules: Rules, owner: (Text, Int), title: Str) -> Bool {
+  claim if succeeds { result }
+
+  is_found_after_restore(rules, owner, title)
+    and is_found_after_change(rules, owner, title)
+    and is_found_after_reserving(rules, owner, title)
+}
+
+// ## Helpers
+
+type Answer = granted(Text) | refused(Refusal)
+
+fn answer(edit registry: Registry<Int>, request: Request) -> Answer {
+  :granted(registry.assign(request.owner, request.title) catch e { return :refused(e) })
+}
+
+// Has a site publish more requests, and a replica catch up on what it received. Returns whether
+// they then match, or true if what was received lacks one of the new changes or has a stray one.
 fn rebuild(
   edit site: Registry<Int>,
   take replica: Registry<Int>,
@@ -257,94 +358,9 @@ fn publish_all(edit site: Registry<Int>, requests: [Request]) -> List<Change<Int
   saved
 }
 
-// A checkpoint is refused if any one of its rows is taken out.
-pub fn lose_row(registry: Registry<Int>, rules: Rules, at: Size) -> Bool {
-  claim result
-
-  var checkpoint = registry.checkpoint()
-  if at >= checkpoint.rows.size { return true }
-  _ = checkpoint.rows.remove(at)
-  _ = Registry<Int>.restore_checkpoint(rules, checkpoint) catch _ { return true }
-  false
-}
-
-// Reserving the last of some words is the same as restoring a checkpoint under rules that list them
-// all, and is refused just when that is. The earlier words may have been reserved in either way.
-pub fn reserve_as_if_listed(
-  edit registry: Registry<Int>,
-  table: [(Str, Str)],
-  unknown: Unknown,
-  words: [Str],
-) -> ProofOnly<Bool> {
-  claim result
-
-  limit = registry.rules.max_length
-  word = words.last() else return proof_only(true)
-  shorter = Rules.new(limit, words[..words.size - 1], table, unknown) catch _ {
-    return proof_only(true)
-  }
-
-  longer = Rules.new(limit, words, table, unknown) catch _ { return proof_only(false) }
-  spec has_other_rules = not registry.rules.is_equivalent_to(shorter)
-  checkpoint = registry.checkpoint()
-  is_accepted = try_reserve(edit registry, word)
-  listed = Registry<Int>.restore_checkpoint(longer, checkpoint) catch _ {
-    return proof_only(has_other_rules or not is_accepted)
-  }
-
-  proof slugs.same_rows_same_answers(registry, listed, checkpoint.rows)
-  proof_only(has_other_rules or (is_accepted and registry.matches_with_equivalent_rules(listed)))
-}
-
 fn try_reserve(edit registry: Registry<Int>, word: Str) -> Bool {
   registry.reserve(word) catch _ { return false }
   true
-}
-
-// Whatever word is given, no address breaks, no title is respelled, and the site can start again.
-pub fn reserve_any_word(edit registry: Registry<Int>, word: Str, title: Str) {
-  claim succeeds
-  claim every slug: Text { registry.resolve(slug) == (old registry).resolve(slug) }
-  claim if (old registry).rules.stem(title) returns stem { registry.rules.stem(title) == stem }
-
-  _ = try_reserve(edit registry, word)
-  _ = Registry<Int>.restore_checkpoint(registry.rules, registry.checkpoint())
-}
-
-// Once a word is accepted, no request puts anything at its address.
-pub fn stay_reserved(edit registry: Registry<Int>, word: Str, requests: [Request]) {
-  claim if succeeds { registry.resolve(word.lower_ascii()) is none }
-
-  registry.reserve(word)
-  for request in requests { _ = answer(edit registry, request) }
-}
-
-pub data Page { site: Text, id: Int }
-
-// Generic code is proved for the types that the package gives it, so these add a text, a record and
-// a tuple to Int.
-pub fn with_text_owner(rules: Rules, owner: Text, title: Str) -> Bool {
-  claim if succeeds { result }
-
-  is_found_after_restore(rules, owner, title)
-    and is_found_after_change(rules, owner, title)
-    and is_found_after_reserving(rules, owner, title)
-}
-
-pub fn with_record_owner(rules: Rules, owner: Page, title: Str) -> Bool {
-  claim if succeeds { result }
-
-  is_found_after_restore(rules, owner, title)
-    and is_found_after_change(rules, owner, title)
-    and is_found_after_reserving(rules, owner, title)
-}
-
-pub fn with_tuple_owner(rules: Rules, owner: (Text, Int), title: Str) -> Bool {
-  claim if succeeds { result }
-
-  is_found_after_restore(rules, owner, title)
-    and is_found_after_change(rules, owner, title)
-    and is_found_after_reserving(rules, owner, title)
 }
 
 fn is_found_after_restore<Owner: Key + Copy + Owned>(
