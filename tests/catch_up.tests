@@ -8,15 +8,17 @@ fn picked(numbers: [Int]) -> List<Change<Int>> {
   numbers.map(number => changes[number - 1])
 }
 
-fn expect_refused(edit pages: Registry<Int>, changes: [Change<Int>], number: Int, fault: Fault) {
+// Tries the list both forward and backward.
+fn expect_list_refused(
+  edit pages: Registry<Int>,
+  changes: [Change<Int>],
+  number: Int,
+  fault: Fault,
+) {
   before = (pages.revision, pages.snapshot())
-  pages.catch_up(if each(false, true) { changes.reversed() } else { copy changes }) catch e {
-    expect e == ChangeError { number, fault }
-    expect (pages.revision, pages.snapshot()) == before
-    return
-  }
-
-  panic("the list was applied")
+  list = if each(false, true) { changes.reversed() } else { copy changes }
+  expect pages.catch_up(list) fails ChangeError(e) and e == ChangeError { number, fault }
+  expect (pages.revision, pages.snapshot()) == before
 }
 
 test "a registry catches up in any order, and copies count once" {
@@ -37,10 +39,10 @@ test "a list with nothing new changes nothing, even if it has gaps" {
 
 test "a gap refuses the list, naming the first missing number" {
   var pages = new_site()
-  expect_refused(edit pages, picked([1, 2, 4, 5]), 3, :missing)
-  expect_refused(edit pages, picked([3, 5]), 1, :missing)
+  expect_list_refused(edit pages, picked([1, 2, 4, 5]), 3, :missing)
+  expect_list_refused(edit pages, picked([3, 5]), 1, :missing)
   far = Change { number: Int.max_value(), owner: 4, slug: "weather" }
-  expect_refused(edit pages, picked([1]) + [far], 2, :missing)
+  expect_list_refused(edit pages, picked([1]) + [far], 2, :missing)
   expect pages.revision == 0 and pages.resolve("news") is none
 }
 
@@ -53,14 +55,14 @@ test "two different changes with one number refuse the list, even if it has been
     Change { ..second, in_place_of: none },
   )
 
-  expect_refused(edit pages, picked([1, 2, 3]) + [other], 2, :conflicting)
+  expect_list_refused(edit pages, picked([1, 2, 3]) + [other], 2, :conflicting)
 }
 
 test "an old change is passed over only if its slug is its owner's already" {
   var pages = site_at(2)
   number = each(Int.min_value(), 0, 2)
   (owner, slug) = each((2, "news"), (2, "sport"), (2, "Up"))
-  expect_refused(edit pages, picked([3]) + [Change { number, owner, slug }], number, :parted)
+  expect_list_refused(edit pages, picked([3]) + [Change { number, owner, slug }], number, :parted)
   pages.catch_up(picked([3]) + [Change { number, owner: 1, slug: "news" }])
   expect pages.snapshot() == site_at(3).snapshot()
 }
@@ -68,7 +70,7 @@ test "an old change is passed over only if its slug is its owner's already" {
 test "a change can't take a slug that an earlier one in its list issues" {
   var pages = site_at(1)
   theft = Change { number: 4, owner: 3, slug: "sport" }
-  expect_refused(edit pages, picked([2, 3]) + [theft], 4, :someone_elses)
+  expect_list_refused(edit pages, picked([2, 3]) + [theft], 4, :someone_elses)
   expect pages.revision == 1 and pages.slug_of(2) is none
   expect pages.assign(5, "News") == "news-2"
 }
@@ -83,7 +85,7 @@ test "a change is checked against the stems of the earlier ones in its list" {
   )
 
   change = Change { number: 4, owner: 2, slug, in_place_of: stem }
-  expect_refused(edit pages, picked([1, 2, 3]) + [change], 4, fault)
+  expect_list_refused(edit pages, picked([1, 2, 3]) + [change], 4, fault)
 }
 
 test "an owner can return to a numbered slug after it has been issued that slug's stem" {
@@ -98,10 +100,10 @@ test "an owner can return to a numbered slug after it has been issued that slug'
 test "changes replay under any rules that allow their slugs" {
   (_, changes) = history()
   var strict = Registry<Int>.new(Rules.new(20, reserved: ["admin", "sport"]))
-  expect_refused(edit strict, changes, 3, :bad_slug(:reserved))
+  expect_list_refused(edit strict, changes, 3, :bad_slug(:reserved))
 
   var short = Registry<Int>.new(Rules.new(6))
-  expect_refused(edit short, changes, 4, :bad_slug(:too_long))
+  expect_list_refused(edit short, changes, 4, :bad_slug(:too_long))
 
   var lax = Registry<Int>.new(Rules.new(each(7, 20, 60)))
   lax.catch_up(changes)
@@ -112,8 +114,8 @@ test "of several faults, a conflict comes first, then a parting, and then the lo
   var pages = site_at(2)
   stray = Change { number: 0, owner: 4, slug: "news" }
   strays = [1, 2, 3, 5].map(number => Change { ..stray, number })
-  expect_refused(edit pages, strays + picked([3, 5]), 3, :conflicting)
-  expect_refused(edit pages, strays, 1, :parted)
-  expect_refused(edit pages, strays[2..], 3, :someone_elses)
-  expect_refused(edit pages, strays[3..], 3, :missing)
+  expect_list_refused(edit pages, strays + picked([3, 5]), 3, :conflicting)
+  expect_list_refused(edit pages, strays, 1, :parted)
+  expect_list_refused(edit pages, strays[2..], 3, :someone_elses)
+  expect_list_refused(edit pages, strays[3..], 3, :missing)
 }

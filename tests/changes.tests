@@ -99,37 +99,34 @@ test "only the next number is applied" {
   }
 }
 
-fn expect_refused(owner: Int, slug: Str, in_place_of: Text?, fault: Fault) {
+// Tries the change as the sixth, after the shared history.
+fn expect_change_refused(owner: Int, slug: Str, in_place_of: Text?, fault: Fault) {
   var pages = history().0
   rows = pages.snapshot()
-  _ = pages.apply(Change { number: 6, owner, slug, in_place_of }) catch e {
-    expect e == ChangeError { number: 6, fault }
-    expect pages.revision == 5 and pages.snapshot() == rows
-    return
-  }
-
-  panic("the change was applied")
+  change = Change { number: 6, owner, slug, in_place_of }
+  expect pages.apply(change) fails ChangeError(e) and e == ChangeError { number: 6, fault }
+  expect pages.revision == 5 and pages.snapshot() == rows
 }
 
 test "a change can't take a slug, even a redirect" {
-  expect_refused(3, each("news", "sport"), none, :someone_elses)
+  expect_change_refused(3, each("news", "sport"), none, :someone_elses)
 }
 
 test "a change can't add a slug that the rules forbid" {
-  expect_refused(4, each("", "Up", "a--b", "a/b", "é"), none, :bad_slug(:malformed))
-  expect_refused(4, "a".repeat(21), none, :bad_slug(:too_long))
-  expect_refused(4, "admin", none, :bad_slug(:reserved))
+  expect_change_refused(4, each("", "Up", "a--b", "a/b", "é"), none, :bad_slug(:malformed))
+  expect_change_refused(4, "a".repeat(21), none, :bad_slug(:too_long))
+  expect_change_refused(4, "admin", none, :bad_slug(:reserved))
 }
 
 test "a change can't leave rows that a restore refuses" {
-  expect_refused(4, "news-3", each("", "sport", "news-3", "News"), :bad_slug(:wrong_stem))
-  expect_refused(each(1, 2), "news-3", "news", :bad_slug(:repeated_stem))
+  expect_change_refused(4, "news-3", each("", "sport", "news-3", "News"), :bad_slug(:wrong_stem))
+  expect_change_refused(each(1, 2), "news-3", "news", :bad_slug(:repeated_stem))
 }
 
 test "a change can't alter the slug that an owner returns to" {
-  expect_refused(2, "news-2", none, :other_stem)
-  expect_refused(2, "sport", "news", :other_stem)
-  expect_refused(2, "news-2-2", "news-2", :bad_slug(:repeated_stem))
+  expect_change_refused(2, "news-2", none, :other_stem)
+  expect_change_refused(2, "sport", "news", :other_stem)
+  expect_change_refused(2, "news-2-2", "news-2", :bad_slug(:repeated_stem))
 
   var pages = Registry<Int>.restore(Rules.new(20), history().0.snapshot())
   expect pages.apply(Change { number: 1, owner: 3, slug: "admin" }) fails ChangeError {

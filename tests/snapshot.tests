@@ -111,26 +111,22 @@ test "new rules have to allow every slug, even a redirect" {
   }
 }
 
-fn expect_refused(extra: Row<Int>, defect: Defect) {
+fn expect_row_refused(extra: Row<Int>, defect: Defect) {
   pages = newsroom()
-  _ = Registry<Int>.restore(pages.rules, pages.snapshot() + [extra]) catch e {
-    expect e == RestoreError { slug: extra.slug, defect }
-    return
-  }
-
-  panic("the row was accepted")
+  expect Registry<Int>.restore(pages.rules, pages.snapshot() + [extra]) fails RestoreError(e)
+    and e == RestoreError { slug: extra.slug, defect }
 }
 
 test "a row that isn't a slug is refused" {
   slug = each("", "Up", "-a", "a-", "a--b", "a/b", "é")
-  expect_refused(Row { slug, owner: 3, is_current: true }, :malformed)
+  expect_row_refused(Row { slug, owner: 3, is_current: true }, :malformed)
 }
 
 test "rows that contradict each other are refused" {
-  expect_refused(Row { slug: "news", owner: 3, is_current: true }, :repeated)
-  expect_refused(Row { slug: "b", owner: 1, is_current: true }, :second_current)
-  expect_refused(Row { slug: "b", owner: 3, is_current: false }, :no_current)
-  expect_refused(
+  expect_row_refused(Row { slug: "news", owner: 3, is_current: true }, :repeated)
+  expect_row_refused(Row { slug: "b", owner: 1, is_current: true }, :second_current)
+  expect_row_refused(Row { slug: "b", owner: 3, is_current: false }, :no_current)
+  expect_row_refused(
     Row { slug: "news-3", owner: 2, is_current: false, in_place_of: "news" },
     :repeated_stem,
   )
