@@ -1,6 +1,6 @@
 import json
 import slugs { Change, ChangeError, Fault, Proposal, Registry, Rules, Target }
-import ./site { change_for, history, new_site, site_at }
+import ./helpers { change_for, history, new_site, site_at }
 
 // Returns the history's changes that have these numbers.
 fn picked(numbers: [Int]) -> List<Change<Int>> {

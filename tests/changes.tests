@@ -1,7 +1,7 @@
 import bytes
 import json
 import slugs { Change, ChangeError, Fault, Proposal, Registry, Row, Rules }
-import ./site { change_for, history, new_site }
+import ./helpers { change_for, history, new_site }
 
 test "a proposal holds its slug for nobody" {
   pages = new_site()

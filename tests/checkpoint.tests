@@ -1,10 +1,10 @@
 import bytes
 import json
 import slugs { Change, Checkpoint, Registry, RestoreError, Row, Rules, Target, WrongRowCount }
-import ./site { change_for, history, new_site, site_at }
+import ./helpers { change_for, history, site_at, site_rules }
 
 fn restored(checkpoint: Checkpoint<Int>) -> Registry<Int> {
-  Registry<Int>.restore_checkpoint(new_site().rules, checkpoint)
+  Registry<Int>.restore_checkpoint(site_rules(), checkpoint)
 }
 
 const saved = `{"revision":1,"row_count":1,"rows":[{"slug":"news","owner":1,"is_current":true}]}`
@@ -64,7 +64,7 @@ test "a checkpoint's rows have to be allowed by the new rules" {
 }
 
 test "an export restores at revision 0, and can then be checkpointed" {
-  pages = Registry<Int>.restore(new_site().rules, site_at(3).snapshot())
+  pages = Registry<Int>.restore(site_rules(), site_at(3).snapshot())
   expect pages.revision == 0
   expect pages.resolve("news-2") == Target { owner: 2, current: "sport", is_redirect: true }
   expect change_for(restored(pages.checkpoint()), 4, "News")
@@ -72,7 +72,7 @@ test "an export restores at revision 0, and can then be checkpointed" {
 }
 
 test "an export can be given the changes that it already holds" {
-  var pages = Registry<Int>.restore(new_site().rules, site_at(each(1..=5)).snapshot())
+  var pages = Registry<Int>.restore(site_rules(), site_at(each(1..=5)).snapshot())
   (original, changes) = history()
   pages.catch_up(changes)
   expect pages.checkpoint() == original.checkpoint()

@@ -1,14 +1,8 @@
 import slugs { AlreadyIssued, Change, ChangeError, Registry, Rules, Unknown }
-import ./site { change_for }
-
-fn starting_rules() -> Rules {
-  Rules.new(20, reserved: ["admin"], transliterations: [("ü", "ue")])
-}
-
-fn new_pages() -> Registry<Int> { Registry<Int>.new(starting_rules()) }
+import ./helpers { change_for, new_site, site_rules }
 
 test "a title with a reserved stem gets the lowest free number" {
-  var pages = new_pages()
+  var pages = new_site()
   pages.reserve("shop")
   expect pages.revision == 0
   expect pages.assign(1, "Shop") == "shop-2"
@@ -18,7 +12,7 @@ test "a title with a reserved stem gets the lowest free number" {
 }
 
 test "a word is reserved as a title that says it would be spelled" {
-  var pages = new_pages()
+  var pages = new_site()
   pages.reserve("Über Uns")
   expect pages.assign(1, "über uns") == "ueber-uns-2"
   expect pages.assign(2, "Uber uns") == "uber-uns"
@@ -26,7 +20,7 @@ test "a word is reserved as a title that says it would be spelled" {
 }
 
 test "numbering passes over a reserved word" {
-  var pages = new_pages()
+  var pages = new_site()
   expect pages.assign(1, "News") == "news"
   expect pages.assign(2, "News") == "news-2"
   pages.reserve("news-3")
@@ -35,7 +29,7 @@ test "numbering passes over a reserved word" {
 }
 
 test "a change is refused if its slug has been reserved since it was proposed" {
-  var pages = new_pages()
+  var pages = new_site()
   change = change_for(pages, 1, "Jobs")
   expect change == Change { number: 1, owner: 1, slug: "jobs" }
   pages.reserve("JOBS")
@@ -47,7 +41,7 @@ test "a change is refused if its slug has been reserved since it was proposed" {
 }
 
 test "a word that's already reserved, or can't be a slug, is harmless" {
-  var pages = new_pages()
+  var pages = new_site()
   for word in ["ADMIN", "東京", "!!!", "Frequently Asked Questions", ""] { pages.reserve(word) }
   expect pages.assign(1, "Admin") == "admin-2"
   expect pages.assign(2, "Frequently Asked Questions") == "frequently-asked-que"
@@ -58,21 +52,21 @@ test "a word that's already reserved, or can't be a slug, is harmless" {
 }
 
 test "the word is in the rules, and not in a checkpoint" {
-  var pages = new_pages()
+  var pages = new_site()
   pages.reserve("shop")
-  expect pages.checkpoint() == new_pages().checkpoint()
+  expect pages.checkpoint() == new_site().checkpoint()
   for at, title in ["Shop", "Shop", "Shop Guide"] { _ = pages.assign(at + 1, title) }
 
   var same = Registry<Int>.restore_checkpoint(pages.rules, pages.checkpoint())
   expect same.revision == 3
   expect same.assign(4, "Shop") == "shop-4"
 
-  var forgetful = Registry<Int>.restore_checkpoint(starting_rules(), pages.checkpoint())
+  var forgetful = Registry<Int>.restore_checkpoint(site_rules(), pages.checkpoint())
   expect forgetful.assign(4, "Shop") == "shop"
 }
 
 test "a word isn't reserved in another registry that started with the same rules" {
-  rules = starting_rules()
+  rules = site_rules()
   var first = Registry<Int>.new(rules), second = Registry<Int>.new(rules)
   first.reserve("shop")
   expect first.rules.is_reserved("shop") and not rules.is_reserved("shop")
@@ -80,11 +74,7 @@ test "a word isn't reserved in another registry that started with the same rules
 }
 
 test "a word that's someone's slug is refused, even if that's a redirect or numbered" {
-  var pages = new_pages()
-  for (owner, title) in [(1, "Shop"), (2, "Shop"), (1, "Über uns")] {
-    _ = pages.assign(owner, title)
-  }
-
+  var pages = new_site([(1, "Shop"), (2, "Shop"), (1, "Über uns")])
   before = pages.checkpoint()
   (word, issued) = each(("SHOP", "shop"), ("Shop 2", "shop-2"), ("Über Uns!", "ueber-uns"))
   expect pages.reserve(word) fails AlreadyIssued { slug } and slug == issued

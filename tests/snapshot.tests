@@ -1,11 +1,10 @@
 import bytes
 import json
 import slugs { Change, Defect, Registry, RestoreError, Row, Rules, Target }
+import ./helpers { new_site, site_rules }
 
-fn newsroom() -> Registry<Int> {
-  var pages = Registry<Int>.new(Rules.new(20, reserved: ["admin"]))
-  for (owner, title) in [(1, "News"), (2, "News"), (2, "Admin")] { _ = pages.assign(owner, title) }
-  pages
+fn sample_rows() -> List<Row<Int>> {
+  new_site([(1, "News"), (2, "News"), (2, "Admin")]).snapshot()
 }
 
 const saved = """
@@ -15,16 +14,15 @@ const saved = """
   """
 
 test "a snapshot can be saved as JSON or as bytes" {
-  rows = newsroom().snapshot()
+  rows = sample_rows()
   expect json.encode(rows) == saved.replace("\n", "")
   expect json.decode<List<Row<Int>>>(saved) == rows
   expect bytes.try_decode<List<Row<Int>>>(bytes.encode(rows)) == rows
 }
 
 test "a restored registry carries on, whatever the order of its rows" {
-  before = newsroom()
-  rows = if each(false, true) { before.snapshot().reversed() } else { before.snapshot() }
-  var pages = Registry<Int>.restore(before.rules, rows)
+  rows = if each(false, true) { sample_rows().reversed() } else { sample_rows() }
+  var pages = Registry<Int>.restore(site_rules(), rows)
   expect pages.snapshot() == rows
   expect pages.resolve("news-2") == Target { owner: 2, current: "admin-2", is_redirect: true }
   expect pages.assign(3, "News") == "news-3"
@@ -32,7 +30,7 @@ test "a restored registry carries on, whatever the order of its rows" {
 }
 
 test "an owner keeps its numbered slug when the word is no longer reserved" {
-  var pages = Registry<Int>.restore(Rules.new(20), newsroom().snapshot())
+  var pages = Registry<Int>.restore(Rules.new(20), sample_rows())
   expect pages.assign(2, "Admin") == "admin-2"
   expect pages.assign(3, "Admin") == "admin"
   expect pages.assign(2, "Admin") == "admin-2"
@@ -99,7 +97,7 @@ test "a reserved word is respelled too, and its new spelling can't be someone's 
 }
 
 test "new rules have to allow every slug, even a redirect" {
-  rows = newsroom().snapshot()
+  rows = sample_rows()
   expect Registry<Int>.restore(Rules.new(6), rows) fails RestoreError {
     slug: "admin-2",
     defect: :too_long,
@@ -112,8 +110,7 @@ test "new rules have to allow every slug, even a redirect" {
 }
 
 fn expect_row_refused(extra: Row<Int>, defect: Defect) {
-  pages = newsroom()
-  expect Registry<Int>.restore(pages.rules, pages.snapshot() + [extra]) fails RestoreError(e)
+  expect Registry<Int>.restore(site_rules(), sample_rows() + [extra]) fails RestoreError(e)
     and e == RestoreError { slug: extra.slug, defect }
 }
 

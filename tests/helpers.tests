@@ -1,7 +1,16 @@
-// The site and the history that the tests of changes and checkpoints share.
+// The site and the history that the tests in this folder share.
 import slugs { Change, Registry, Rules }
 
-pub fn new_site() -> Registry<Int> { Registry<Int>.new(Rules.new(20, reserved: ["admin"])) }
+pub fn site_rules() -> Rules {
+  Rules.new(20, reserved: ["admin"], transliterations: [("ü", "ue")])
+}
+
+// Returns a site that has assigned these titles to their owners.
+pub fn new_site(requests: [(Int, Str)] = []) -> Registry<Int> {
+  var pages = Registry<Int>.new(site_rules())
+  for (owner, title) in requests { _ = pages.assign(owner, title) }
+  pages
+}
 
 pub fn change_for(pages: Registry<Int>, owner: Int, title: Str) -> Change<Int> {
   pages.propose(owner, title).change else panic("the slug is already current")
