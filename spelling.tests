@@ -2,6 +2,21 @@ fn spelled(title: Str, table: [(Str, Str)] = [], unknown: Unknown = :refuse) -> 
   Speller.new(table, unknown).spell(title)
 }
 
+fn char_at(code: Int) -> Char { Char.of(u32(code)) else panic("it isn't a surrogate") }
+
+fn all_chars() -> List<Char> {
+  var chars = List<Char>()
+  for code in 0..=0x10ffff {
+    if Char.of(u32(code)) is some(char) { chars.push(char) }
+  }
+
+  chars
+}
+
+fn non_ascii_chars() -> List<Char> { copy all_chars()[0x80..] }
+
+// ## Accents and styled letters
+
 test "accents and styled letters need no table" {
   expect spelled("Café Opening Hours") == "cafe-opening-hours"
   expect spelled("Cafe\u{301} Opening Hours") == "cafe-opening-hours"
@@ -18,12 +33,12 @@ test "rarer accents are dropped too, such as the ties of library catalogs" {
 
 test "in all of Unicode, a mark that any script may use is dropped, unless it's listed here" {
   speller = Speller.new([], :refuse)
-  for code in 0x80..=0x10ffff {
-    char = Char.of(u32(code)) else continue
+  for char in non_ascii_chars() {
     if unicode.category(char) is not :nonspacing_mark | :enclosing_mark { continue }
     if unicode.script(char) is not :inherited { continue }
 
     // The Greek iota under a letter, and the marks of Cyrillic, Arabic, Vedic, Chinese and kana.
+    code = Int(char)
     is_for_some_scripts = code is 0x345 | 0x485..=0x486 | 0x64b..=0x670 | 0x951..=0x954
       | 0x1cd0..=0x1cff | 0x302a..=0x309a
     is_historic_or_musical = code is 0x10000..=0x1ffff
@@ -44,12 +59,6 @@ test "each of those alphabets runs from a to z, and the table applies to its let
   expect spelled(alphabet, [("w", "vv")]) == "abcdefghijklmnopqrstuvvvxyz"
 }
 
-fn char_at(code: Int) -> Char { Char.of(u32(code)) else panic("it isn't a surrogate") }
-
-test "an entry for a styled letter leaves the plain one alone" {
-  expect spelled("Ⓜ map", [("Ⓜ", "metro")]) == "metro-map"
-}
-
 test "a sign that's made of letters is still a symbol" {
   expect spelled("a{each("©", "®", "™", "℃", "🄪", "🅊", "🆊", "🆗", "🇫🇷", "㊗", "㋐")}b") == "a-b"
 }
@@ -57,8 +66,7 @@ test "a sign that's made of letters is still a symbol" {
 test "in all of Unicode, all but two styles of an ASCII character are spelled as that character" {
   speller = Speller.new([], :skip)
   var misspelled = ""
-  for code in 0x80..=0x10ffff {
-    char = Char.of(u32(code)) else continue
+  for char in non_ascii_chars() {
     plain = unicode.nfkd("{char}").lower_ascii()
     if plain.size != 1 { continue }
 
@@ -77,6 +85,8 @@ test "in all of Unicode, all but two styles of an ASCII character are spelled as
   expect misspelled == "🄫🄬"
 }
 
+// ## Where words end
+
 test "spaces, punctuation and symbols end a word" {
   expect spelled("«One»—two\u{a0}three\u{3000}four™five🎉six\n7") == "one-two-three-four-five-six-7"
   expect spelled("../a/%2e?b#c") == "a-2e-b-c"
@@ -93,6 +103,18 @@ test "nor do the full-width apostrophe and the Armenian one" {
   expect spelled("կ՚ա", [("կ", "g"), ("ա", "a")]) == "ga"
 }
 
+test "an acute accent by itself isn't an apostrophe, and an apostrophe doesn't part numbers" {
+  expect spelled("Don\u{b4}t") == "don-t"
+  expect spelled("5'11") == "511"
+}
+
+test "spelling a second time changes nothing" (chars: List<Char>) {
+  once = spelled(Text.from_chars(chars), unknown: :skip)
+  expect spelled(once) == once
+}
+
+// ## Numbers
+
 test "two numbers don't run together into a third" {
   expect spelled("½2") == "1-2-2"
   expect spelled("10⁶ ways") == "10-6-ways"
@@ -107,6 +129,11 @@ test "one number stays whole, and keeps the letters beside it" {
   expect spelled("3ø a東4", unknown: :skip) == "3-a4"
 }
 
+test "an empty entry joins the numbers around it, and a space keeps them apart" {
+  expect spelled("2024年1月15日", [("年", ""), ("月", ""), ("日", "")]) == "2024115"
+  expect spelled("2024年1月15日", [("年", " "), ("月", " "), ("日", " ")]) == "2024-1-15"
+}
+
 test "Roman numerals, and digits within an entry of several characters, aren't kept apart" {
   expect spelled("2024Ⅱ", [("Ⅱ", "2")]) == "20242"
   expect spelled("CO₂2030", [("CO₂", "co2")]) == "co22030"
@@ -115,8 +142,7 @@ test "Roman numerals, and digits within an entry of several characters, aren't k
 test "in all of Unicode, a numeral joins another only if they're digits of one style" {
   speller = Speller.new([], :refuse)
   var numerals: List<(Char, Text)> = [('7', "7")]
-  for code in 0x80..=0x10ffff {
-    char = Char.of(u32(code)) else continue
+  for char in non_ascii_chars() {
     if unicode.category(char) is not :other_number { continue }
     words = speller.spell("{char}") catch _ { continue }
     numerals.push((char, words))
@@ -135,8 +161,7 @@ test "in all of Unicode, a numeral joins another only if they're digits of one s
 test "in all of Unicode, skipping a character doesn't join the numbers around it" {
   strict = Speller.new([], :refuse)
   lenient = Speller.new([], :skip)
-  for code in 0x80..=0x10ffff {
-    char = Char.of(u32(code)) else continue
+  for char in non_ascii_chars() {
     if unicode.category(char) is :unassigned | :private_use { continue }
     _ = strict.spell("{char}") catch _ {
       expect lenient.spell("7{char}7") != "77"
@@ -144,6 +169,8 @@ test "in all of Unicode, skipping a character doesn't join the numbers around it
     }
   }
 }
+
+// ## What an entry covers
 
 test "the table comes first, whatever the case or the way an accent was typed" {
   expect spelled(each("Über", "über", "U\u{308}ber"), [(each("ü", "Ü", "u\u{308}"), "UE")])
@@ -157,6 +184,22 @@ test "the longest entry wins, and its replacement isn't looked up again" {
   expect spelled("きゃき", [("き", "ki"), ("きゃ", "kya")]) == "kyaki"
 }
 
+test "an entry for punctuation, or of several characters, covers only the form that's listed" {
+  table = [("'", "-"), ("&", " and "), ("c++", "cpp")]
+  expect spelled("l'été", table) == "l-ete"
+  expect spelled("l\u{2019}été", table) == "lete"
+  expect spelled("R\u{ff06}D", table) == "r-d"
+  expect spelled("Ｃ＋＋ Guide", table) == "c-guide"
+}
+
+test "an entry for a styled letter leaves the plain one alone" {
+  expect spelled("Ⓜ map", [("Ⓜ", "metro")]) == "metro-map"
+}
+
+test "an entry for a rare letter also covers the letter that it folds to" {
+  expect spelled("kit", [("\u{212a}", "kelvin")]) == "kelvinit"
+}
+
 test "a letter's entry covers its accented and final forms" {
   expect spelled(each("Σοφός", "ΣΟΦΟΣ"), [("σ", "s"), ("ο", "o"), ("φ", "f")]) == "sofos"
 }
@@ -167,9 +210,13 @@ test "an accented letter's entry covers it with a second accent, and inside a li
   expect spelled("ǅep", [("ž", "zh")]) == "dzhep"
 }
 
+test "if both of a letter's accents have entries, the one that Unicode puts first wins" {
+  expect spelled("ậ", [("ạ", "x"), ("â", "y")]) == "x"
+  expect spelled("ậ", [("â", "y")]) == "y"
+}
+
 test "in all of Unicode, no further accent hides the entry for a letter with one accent" {
-  for code in 0x80..=0x10ffff {
-    char = Char.of(u32(code)) else continue
+  for char in non_ascii_chars() {
     if not unicode.is_letter(char) { continue }
     [_, mark] = unicode.nfd("{char}").char_list() else continue
     if unicode.category(mark) is not :nonspacing_mark { continue }
@@ -187,8 +234,7 @@ test "in all of Unicode, no further accent hides the entry for a letter with one
 }
 
 test "in all of Unicode, a styled letter gets the entries of the letters that it's made of" {
-  for code in 0x80..=0x10ffff {
-    char = Char.of(u32(code)) else continue
+  for char in non_ascii_chars() {
     plain = unicode.fold_simple(unicode.nfkc("{char}"))
     if not unicode.is_letter(char) or unicode.nfkd("{char}") == unicode.nfd("{char}") { continue }
     if unicode.is_default_ignorable(char) { continue }
@@ -198,6 +244,8 @@ test "in all of Unicode, a styled letter gets the entries of the letters that it
     expect spelled("{char}", table) == spelled(plain, table)
   }
 }
+
+// ## Voiced kana
 
 fn katakana() -> List<(Str, Str)> {
   [
@@ -210,6 +258,12 @@ fn katakana() -> List<(Str, Str)> {
     ("パ", "pa"),
     ("ン", "n"),
   ]
+}
+
+// Returns a character, and any half-width form of it.
+fn in_either_width(char: Char) -> List<Char> {
+  half_width = List.filled_by(0x8f, i => char_at(0xff61 + i))
+  half_width.filter(other => unicode.nfkd("{other}") == "{char}") + [char]
 }
 
 test "a voiced letter's entry covers the letter and its mark, each in either width" {
@@ -238,15 +292,8 @@ test "a sign isn't voiced, and the free-standing mark is a symbol" {
   expect spelled("カ\u{309b}イト", katakana()) == "ka-ito"
 }
 
-// Returns a character, and any half-width form of it.
-fn in_either_width(char: Char) -> List<Char> {
-  half_width = List.filled_by(0x8f, i => char_at(0xff61 + i))
-  half_width.filter(other => unicode.nfkd("{other}") == "{char}") + [char]
-}
-
 test "in all of Unicode, a voiced letter's entry covers each width, whatever else is listed" {
-  for code in 0x80..=0x10ffff {
-    voiced = Char.of(u32(code)) else continue
+  for voiced in non_ascii_chars() {
     [base, voicing] = unicode.nfd("{voiced}").char_list() else continue
     if voicing is not '\u{3099}' | '\u{309a}' { continue }
 
@@ -268,6 +315,8 @@ test "in all of Unicode, a voiced letter's entry covers each width, whatever els
     }
   }
 }
+
+// ## Flags
 
 test "two flags side by side aren't spelled as a third" {
   table = [("🇺🇸", "usa")]
@@ -293,32 +342,7 @@ test "an entry for a plain flag matches the start of one that's built on it, unl
   expect spelled("Go {white}", table) == "go-white"
 }
 
-test "an empty entry joins the numbers around it, and a space keeps them apart" {
-  expect spelled("2024年1月15日", [("年", ""), ("月", ""), ("日", "")]) == "2024115"
-  expect spelled("2024年1月15日", [("年", " "), ("月", " "), ("日", " ")]) == "2024-1-15"
-}
-
-test "an entry for punctuation, or of several characters, covers only the form that's listed" {
-  table = [("'", "-"), ("&", " and "), ("c++", "cpp")]
-  expect spelled("l'été", table) == "l-ete"
-  expect spelled("l\u{2019}été", table) == "lete"
-  expect spelled("R\u{ff06}D", table) == "r-d"
-  expect spelled("Ｃ＋＋ Guide", table) == "c-guide"
-}
-
-test "an acute accent by itself isn't an apostrophe, and an apostrophe doesn't part numbers" {
-  expect spelled("Don\u{b4}t") == "don-t"
-  expect spelled("5'11") == "511"
-}
-
-test "an entry for a rare letter also covers the letter that it folds to" {
-  expect spelled("kit", [("\u{212a}", "kelvin")]) == "kelvinit"
-}
-
-test "if both of a letter's accents have entries, the one that Unicode puts first wins" {
-  expect spelled("ậ", [("ạ", "x"), ("â", "y")]) == "x"
-  expect spelled("ậ", [("â", "y")]) == "y"
-}
+// ## Refusals
 
 test "a letter with no transliteration is refused, or skipped on request" {
   expect spelled("Straße") fails Unspellable { char: 'ß' }
@@ -328,23 +352,10 @@ test "a letter with no transliteration is refused, or skipped on request" {
   expect spelled("Straße 東京 2", unknown: :skip) == "strae-2"
 }
 
-test "a table that can't be followed is refused" {
-  expect Speller.new([("", "a")], :refuse) fails :empty_source
-  expect Speller.new([("ж", "ž")], :refuse) fails :not_ascii("ж")
-  expect Speller.new([("ä", "ae"), ("Ä", "a")], :refuse) fails :conflict("Ä")
-  expect spelled("Ää", [("ä", "ae"), ("Ä", "Ae")]) == "aeae"
-}
-
-test "spelling a second time changes nothing" (chars: List<Char>) {
-  once = spelled(Text.from_chars(chars), unknown: :skip)
-  expect spelled(once) == once
-}
-
 test "in all of Unicode, no visible letter or digit is lost without a refusal" {
   speller = Speller.new([], :refuse)
   var lost = ""
-  for code in 0..=0x10ffff {
-    char = Char.of(u32(code)) else continue
+  for char in all_chars() {
     if not (unicode.is_letter(char) or unicode.is_digit(char)) { continue }
     words = speller.spell("{char}") catch _ { continue }
     if words.is_empty() { lost.push_char(char) }
@@ -352,4 +363,11 @@ test "in all of Unicode, no visible letter or digit is lost without a refusal" {
 
   // Unicode counts two apostrophes and four invisible Hangul fillers as letters.
   expect lost == "ʻʼ\u{115f}\u{1160}\u{3164}\u{ffa0}"
+}
+
+test "a table that can't be followed is refused" {
+  expect Speller.new([("", "a")], :refuse) fails :empty_source
+  expect Speller.new([("ж", "ž")], :refuse) fails :not_ascii("ж")
+  expect Speller.new([("ä", "ae"), ("Ä", "a")], :refuse) fails :conflict("Ä")
+  expect spelled("Ää", [("ä", "ae"), ("Ä", "Ae")]) == "aeae"
 }
