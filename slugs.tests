@@ -71,7 +71,7 @@ test "the stem is shortened as the number grows, until nothing of it would be le
   expect pages.assign(50, "News") == "n-51"
 }
 
-test "an owner gets a numbered slug back too" {
+test "an owner that returns to a title gets its numbered slug back" {
   var pages = Registry<Int>.new(Rules.new(60))
   _ = pages.assign(1, "News")
   expect pages.assign(2, "News") == "news-2"

@@ -25,7 +25,7 @@ test "accents and styled letters need no table" {
   expect spelled("1½ cups") == "1-1-2-cups"
 }
 
-test "rarer accents are dropped too, such as the ties of library catalogs" {
+test "rare accents are dropped, such as the ties of library catalogs" {
   expect spelled("T\u{fe20}S\u{fe21}vetaeva") == "tsvetaeva"
   expect spelled("o\u{1dc4}ba") == "oba"
   expect spelled("The v\u{20d7} field") == "the-v-field"
@@ -52,7 +52,7 @@ test "a letter in a circle, a box or brackets is a letter, though Unicode calls 
     == "admin"
 }
 
-test "each of those alphabets runs from a to z, and the table applies to its letters" {
+test "each alphabet of symbols runs from a to z, and the table applies to its letters" {
   first = Int(each('⒜', 'Ⓐ', 'ⓐ', '🄐', '🄰', '🅐', '🅰', '\u{1ccd6}'))
   alphabet = Text.from_chars(List.filled_by(26, i => char_at(first + i)))
   expect spelled(alphabet) == "abcdefghijklmnopqrstuvwxyz"
@@ -93,12 +93,12 @@ test "spaces, punctuation and symbols end a word" {
   expect spelled(each("", " ", "…", "❤\u{fe0f}")) == ""
 }
 
-test "apostrophes and invisible characters don't" {
+test "apostrophes and invisible characters don't end a word" {
   expect spelled("Don’t go to Hawaiʻi") == "dont-go-to-hawaii"
   expect spelled("\u{feff}ad\u{200b}mi\u{ad}n 1\u{fe0f}\u{20e3}") == "admin-1"
 }
 
-test "nor do the full-width apostrophe and the Armenian one" {
+test "the full-width apostrophe and the Armenian one don't end a word" {
   expect spelled("Ｄｏｎ＇ｔ") == "dont"
   expect spelled("կ՚ա", [("կ", "g"), ("ա", "a")]) == "ga"
 }
@@ -279,7 +279,7 @@ test "a voiced letter that isn't listed is refused, or loses its mark" {
   expect spelled("ﾊﾞﾝ", katakana(), :skip) == "han"
 }
 
-test "an entry for a letter and its mark as written comes first" {
+test "an entry for a kana and its mark as written comes before the voiced letter's" {
   var table = katakana()
   table.push(("ｶﾞ", "nga"))
   unknown = each(Unknown.all)
@@ -325,7 +325,7 @@ test "two flags side by side aren't spelled as a third" {
   expect spelled("Final 🇺🇸", [("\u{1f1fa}", "u"), ("\u{1f1f8}", "s")]) == "final-us"
 }
 
-test "nor are they by a longer entry, or after one that ends inside a flag" {
+test "two flags aren't read as a third by a longer entry, or after one that ends inside a flag" {
   table = [("🇺🇸🇬🇧", "derby"), ("🇺🇸 team", "squad"), ("go \u{1f1e6}", "go"), ("🇺🇸", "usa")]
   expect spelled("🇺🇸🇬🇧, 🇺🇸 team", table) == "derby-squad"
   expect spelled("🇦🇺🇸🇬🇧🇷, 🇦🇺\u{1f1f8} team", table) == "team"

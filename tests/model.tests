@@ -1,5 +1,7 @@
 // Compares the registry with a slow, plain model, which calls none of the package's code.
-import slugs { AlreadyIssued, ChangeError, Checkpoint, Defect, Registry, RestoreError, Rules }
+import slugs {
+  AlreadyIssued, Change, ChangeError, Checkpoint, Defect, Registry, RestoreError, Rules,
+}
 
 type Owner = Int where 0 <= it <= 3
 type Limit = Int where 1 <= it <= 9
@@ -46,10 +48,16 @@ table Entry | replacement: Str? {
 data Settings { limit: Limit, reserved: List<Word>, entry: Entry }
 
 // Each of these restores the registry, under rules that differ in one way or not at all.
-type Change = reserve(Word) | release(Word) | release_all | limit(Limit) | entry(Entry) | nothing
+type Adjustment =
+  | reserve(Word)
+  | release(Word)
+  | release_all
+  | limit(Limit)
+  | entry(Entry)
+  | nothing
 
 // A crowd is a dozen new owners with one title, which takes the numbers to two digits.
-type Step = assign(Owner, Title) | crowd(Title) | reserve_now(Word) | restart(Change, Bool)
+type Step = assign(Owner, Title) | crowd(Title) | reserve_now(Word) | restart(Adjustment, Bool)
 
 data Grant { owner: Int, stem: Text, slug: Text }
 
@@ -57,7 +65,7 @@ data Grant { owner: Int, stem: Text, slug: Text }
 type Model { settings: Settings, log: List<Grant> = [], revision: Int = 0 }
 
 // A second registry, which gets the same requests as proposals, and restarts from what it saved.
-type Site { registry: Registry<Int>, checkpoint: Checkpoint<Int>, saved: List<slugs.Change<Int>> }
+type Site { registry: Registry<Int>, checkpoint: Checkpoint<Int>, saved: List<Change<Int>> }
 
 fn Site.new(rules: Rules) -> Site {
   registry = Registry<Int>.new(rules)
@@ -88,8 +96,8 @@ fn Settings.rules(self) -> Rules {
   Rules.new(@limit, reserved, [("æ", replacement)])
 }
 
-fn Settings.after(self, change: Change) -> Settings {
-  match change {
+fn Settings.after(self, adjustment: Adjustment) -> Settings {
+  match adjustment {
     :reserve(word) => Settings { ..self, reserved: @reserved + [word] }
     :release(word) => Settings { ..self, reserved: @reserved.filter(other => other != word) }
     :release_all => Settings { ..self, reserved: [] }
@@ -171,10 +179,10 @@ fn restart_all(
   edit registry: Registry<Int>,
   edit site: Site,
   edit model: Model,
-  change: Change,
+  adjustment: Adjustment,
   is_reversed: Bool,
 ) {
-  next = model.settings.after(change)
+  next = model.settings.after(adjustment)
   rows = if is_reversed { registry.snapshot().reversed() } else { registry.snapshot() }
   registry = Registry<Int>.restore(next.rules(), rows) catch RestoreError(e) {
     expect_forbidden(e.slug, e.defect, model, next)
@@ -228,8 +236,8 @@ fn expect_agreement(settings: Settings, steps: [Step]) {
         assign_in_all(edit registry, edit site, edit model, 100 * (at + 1) + member, title.text)
       }
       :reserve_now(word) => reserve_in_all(edit registry, edit site, edit model, word)
-      :restart(change, is_reversed) =>
-        restart_all(edit registry, edit site, edit model, change, is_reversed)
+      :restart(adjustment, is_reversed) =>
+        restart_all(edit registry, edit site, edit model, adjustment, is_reversed)
     }
 
     expect_same_targets(registry, model)
@@ -251,14 +259,17 @@ test "the registry agrees with a log of its grants" (limit: Limit, steps: [Step;
   expect_agreement(Settings { limit, reserved, entry: :missing }, steps)
 }
 
-test "it agrees whatever rules it starts with" (settings: Settings, steps: [Step; 16]) {
+test "the registry agrees with the log whatever rules it starts with" (
+  settings: Settings,
+  steps: [Step; 16],
+) {
   expect_agreement(settings, steps)
 }
 
-test "it agrees in every short history with one change of reserved words" {
+test "the registry agrees with the log in every short history with one change of reserved words" {
   titles = [Title.a, :a_2, :a_3]
   settings = Settings { limit: each(3, 9), reserved: [each(Word.a, Word.a_2)], entry: :missing }
-  change = each(Change.release_all, Change.reserve(:a_3))
+  adjustment = each(Adjustment.release_all, Adjustment.reserve(:a_3))
   for first in titles {
     for second in titles {
       for third in titles {
@@ -266,7 +277,7 @@ test "it agrees in every short history with one change of reserved words" {
           expect_agreement(settings, [
             :assign(0, first),
             :assign(owners % 2, second),
-            :restart(change, false),
+            :restart(adjustment, false),
             :assign(owners / 2, third),
             :restart(:nothing, true),
           ])
@@ -276,7 +287,7 @@ test "it agrees in every short history with one change of reserved words" {
   }
 }
 
-test "it agrees when words are reserved among numbers that are taken" {
+test "the registry agrees with the log when words are reserved among numbers that are taken" {
   settings = Settings { limit: each(4, 9), reserved: [:a_4], entry: :missing }
   expect_agreement(settings, [
     :assign(0, each(Title.a_3, Title.a_11)),

@@ -40,7 +40,7 @@ test "a change is refused if its slug has been reserved since it was proposed" {
     == Change { number: 1, owner: 1, slug: "jobs-2", in_place_of: "jobs" }
 }
 
-test "a word that's already reserved, or can't be a slug, is harmless" {
+test "a word that's already reserved, or can't be a slug, is harmless to reserve" {
   var pages = new_site()
   for word in ["ADMIN", "東京", "!!!", "Frequently Asked Questions", ""] { pages.reserve(word) }
   expect pages.assign(1, "Admin") == "admin-2"
@@ -51,7 +51,7 @@ test "a word that's already reserved, or can't be a slug, is harmless" {
   expect pages.assign(1, "Admin") == "admin-2"
 }
 
-test "the word is in the rules, and not in a checkpoint" {
+test "a reserved word is in the rules, and not in a checkpoint" {
   var pages = new_site()
   pages.reserve("shop")
   expect pages.checkpoint() == new_site().checkpoint()
@@ -73,7 +73,7 @@ test "a word isn't reserved in another registry that started with the same rules
   expect second.assign(1, "Shop") == "shop"
 }
 
-test "a word that's someone's slug is refused, even if that's a redirect or numbered" {
+test "a word that's someone's slug can't be reserved, even if that's a redirect or numbered" {
   var pages = new_site([(1, "Shop"), (2, "Shop"), (1, "Über uns")])
   before = pages.checkpoint()
   (word, issued) = each(("SHOP", "shop"), ("Shop 2", "shop-2"), ("Über Uns!", "ueber-uns"))
@@ -97,7 +97,7 @@ test "reserving the last number that fits leaves none" {
   expect pages.assign(9, "A") fails :no_free_slug
 }
 
-test "a refusal names the slug" {
+test "a refusal to reserve a word names the slug" {
   expect "{AlreadyIssued { slug: "shop" }}" == "the slug \"shop\" has already been issued"
 }
 

@@ -88,7 +88,7 @@ test "a slug from an old spelling keeps its owner, whether it was saved as a row
   expect pages.owner_of(sample.old_slug) == 1
 }
 
-test "a reserved word is respelled too, and its new spelling can't be someone's slug" {
+test "a restore is refused if a reserved word's new spelling is someone's slug" {
   sample = each(Respelled.all)
   rows = [Row<Int> { slug: sample.new_slug, owner: 1, is_current: true }]
   rules = respelling_rules([sample.title])

@@ -79,7 +79,7 @@ test "a title is spelled as the model spells it" (
   expect_agreement(pieces, entries, unknown)
 }
 
-test "so is every title of three pieces, with no table and with the whole one in either order" {
+test "every title of three pieces matches the model, with no table or all of it in either order" {
   entries: List<Entry> = match each(0..3) {
     0 => []
     1 => copy Entry.all
