@@ -81,7 +81,7 @@ pub fn Speller.spell(self, title: Str) -> Text fails Unspellable {
 inline fn Speller.add_start(self, edit words: Words, char: Char, text: Str) -> Size
     fails Unspellable {
   // 1. By the table.
-  if @entry_for(char, text) is some(entry) {
+  if (@longest_entry(text) else @voiced_entry(char, text)) is some(entry) {
     for byte in entry.replacement { words.add(byte) }
     return entry.size
   }
@@ -112,9 +112,8 @@ fn folded(text: Str) -> Text {
 // An entry's replacement, and how many bytes of a text it's for.
 data Entry { replacement: [Ascii], size: Size }
 
-// Returns the longest entry that a text starts with, or else the one for the voiced letter that it
-// starts with. `char` is its first character.
-inline fn Speller.entry_for(self, char: Char, text: Str) -> Entry? {
+// Returns the longest entry that a text starts with.
+inline fn Speller.longest_entry(self, text: Str) -> Entry? {
   claim if result is some(entry) { entry.size >= 1 and text.is_boundary(entry.size) }
 
   for size in reverse 1..=min(@longest_source, text.size) {
@@ -124,6 +123,13 @@ inline fn Speller.entry_for(self, char: Char, text: Str) -> Entry? {
       }
     }
   }
+
+  none
+}
+
+// Returns the entry for the voiced letter that a text starts with. `char` is its first character.
+inline fn Speller.voiced_entry(self, char: Char, text: Str) -> Entry? {
+  claim if result is some(entry) { entry.size >= 1 and text.is_boundary(entry.size) }
 
   if not is_kana(char) { return none }
   var rest = text
@@ -200,7 +206,7 @@ inline fn Speller.add_parts(self, edit words: Words, char: Char, accents: Str) -
 
     start = rest
     part = rest.next_char() else break
-    if @entry_for(part, start) is some(entry) {
+    if @longest_entry(start) is some(entry) {
       for byte in entry.replacement { words.add(byte) }
       rest = start[entry.size..]
     } else if not add_plain(edit words, part) {
